@@ -5,13 +5,98 @@ import ./words { Label }
 // A position in `Outline.topics`.
 pub type TopicId = Size
 
+// A position in `Outline.places`. Requests are never removed, so an id lasts for the meeting.
+pub type RequestId = Size
+
+// A row of the outline. Its *thread* is the item together with everything that's nested under it.
+pub type Item = topic(TopicId) | request(RequestId)
+
 pub data Topic { title: Label }
 
-pub type Outline { pub readonly topics: List<Topic> = [] }
+// A request that's directly under its topic has no parent, and a depth of 0.
+pub data Place { topic: TopicId, parent: RequestId?, depth: Size }
+
+pub type Outline { pub readonly topics: List<Topic> = [], pub readonly places: List<Place> = [] }
+  // Every request is under one topic.
+  claim every place in @places { place.topic < @topics.size }
+
+  // A reply is under the same topic as what it answers, one level deeper. So there are no cycles.
+  claim every place in @places {
+    if place.parent is some(parent) {
+      parent < @places.size
+        and @places[parent].topic == place.topic
+        and @places[parent].depth == place.depth - 1
+    } else {
+      place.depth == 0
+    }
+  }
 
 pub fn Outline.new() -> Outline { Outline {} }
 
 pub fn Outline.add_topic(edit self, title: Label) -> TopicId {
   @topics.push(Topic { title })
   @topics.size - 1
+}
+
+pub fn Outline.add_request(edit self, under: Item) -> RequestId {
+  require @has(under)
+
+  @places.push(@place_under(under))
+  @places.size - 1
+}
+
+pub fn Outline.has(self, item: Item) -> Bool {
+  match item {
+    :topic(topic) => topic < @topics.size
+    :request(id) => id < @places.size
+  }
+}
+
+pub fn Outline.topic_of(self, item: Item) -> TopicId {
+  match item {
+    :topic(topic) => topic
+    :request(id) => @places[id].topic
+  }
+}
+
+fn Outline.place_under(self, item: Item) -> Place {
+  match item {
+    :topic(topic) => Place { topic, parent: none, depth: 0 }
+    :request(id) => Place { topic: @places[id].topic, parent: id, depth: @places[id].depth + 1 }
+  }
+}
+
+// Lists the items from top to bottom, with the requests under each in the order they were made.
+// It has every topic, the wanted requests, and the requests that those are nested under.
+pub fn Outline.rows(self, is_wanted: fn(RequestId) -> Bool) -> List<Item> {
+  var children = Map<Item, List<Item>>()
+  for id, is_listed in @with_ancestors(is_wanted) {
+    if not is_listed { continue }
+    place = @places[id]
+    above: Item = if place.parent is some(parent) { :request(parent) } else { :topic(place.topic) }
+    children.get_or_insert(above, []).push(:request(id))
+  }
+
+  var rows = List<Item>()
+  var pending = List.filled_by(@topics.size, topic => Item.topic(topic)).reversed()
+  while pending.pop() is some(item) {
+    rows.push(item)
+    if children.get(item) is some(below) { pending.append(below.reversed()) }
+  }
+
+  rows
+}
+
+// Says for each request whether its thread has a wanted request in it.
+fn Outline.with_ancestors(self, is_wanted: fn(RequestId) -> Bool) -> List<Bool> {
+  var is_marked = List.filled(@places.size, false)
+  for id in 0..@places.size {
+    var next: RequestId? = if is_wanted(id) { id } else { none }
+    while next is some(at) and not is_marked[at] {
+      is_marked[at] = true
+      next = @places[at].parent
+    }
+  }
+
+  is_marked
 }

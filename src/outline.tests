@@ -1,0 +1,38 @@
+// Buses
+//   0
+//     2
+//       4
+//     5
+//   3
+// Parks
+//   1
+fn sample() -> Outline {
+  var outline = Outline.new()
+  _ = outline.add_topic("Buses")
+  _ = outline.add_topic("Parks")
+  for under in [Item.topic(0), :topic(1), :request(0), :topic(0), :request(2), :request(0)] {
+    _ = outline.add_request(under)
+  }
+
+  outline
+}
+
+// Writes the rows on one line, with a dot for each level of a reply.
+fn Outline.sketch(self, hidden: [RequestId] = []) -> Text {
+  words = @rows(id => not hidden.has(id)).map(item => match item {
+    :topic(topic) => "[{@topics[topic].title}]"
+    :request(id) => "{".".repeat(@places[id].depth)}{id}"
+  })
+
+  words.join(" ")
+}
+
+test "requests are nested by topic and reply" {
+  expect sample().sketch() == "[Buses] 0 .2 ..4 .5 3 [Parks] 1"
+  expect Outline.new().sketch() == ""
+}
+
+test "a hidden request stays while a reply to it is shown" {
+  expect sample().sketch(hidden: [0, 1, 2, 5]) == "[Buses] 0 .2 ..4 3 [Parks]"
+  expect sample().sketch(hidden: [0, 2, 4, 5]) == "[Buses] 3 [Parks] 1"
+}
