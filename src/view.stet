@@ -1,22 +1,39 @@
 // What the screen shows, and what each key does.
+part outline_panel, dialogs
+
 import extra/term_ui as ui
-import ./app { App }
+import extra/tui { Run, Style }
+import ./app { App, Dialog }
+import ./meeting { Kind, Meeting }
+import ./outline { Item, RequestId, TopicId }
+import ./picker { Choice }
+
+const muted = Style { dim: true }
+const strong = Style { bold: true }
+
+const notice_time = 8s
 
 // This runs again after every key or timer, so it changes the state only inside handlers.
 pub fn show(edit app: App) {
-  ui.panel("Outline", height: :fill, () => {
-    topics = app.outline.topics
-    app.selected = ui.list("outline", topics.size, app.selected, row => ui.label(topics[row].title))
-  })
-
-  if ui.is_pressed(:char('t'), help: "topic") { app.open(:new_topic) }
-  if ui.is_pressed(:char('q'), help: "quit") { ui.quit() }
+  outline_panel(edit app)
+  notice_line(edit app)
+  keys(edit app)
   ui.key_help()
+  if app.dialog is some(dialog) { show_dialog(edit app, dialog) }
+}
 
-  if app.dialog is :new_topic {
-    ui.dialog("topic", "New topic", () => {
-      if ui.text_input("title", edit app.draft) { app.add_topic() }
-      if ui.is_pressed(:escape) { app.dialog = none }
-    })
-  }
+fn keys(edit app: App) {
+  if ui.is_pressed(:char('t'), help: "topic") { app.open(:new_topic) }
+  if ui.is_pressed(:char('p'), help: "point") { app.ask_who(:point) }
+  if ui.is_pressed(:char('r'), help: "reply") { app.ask_who(:reply) }
+  if ui.is_pressed(:char('c'), help: "clarify") { app.ask_who(:clarification) }
+  if ui.is_pressed(:char('x'), help: "lower") { app.lower_hand() }
+  if ui.is_pressed(:char('q'), help: "quit") { ui.quit() }
+}
+
+fn notice_line(edit app: App) {
+  ui.label(app.notice, style: Style { color: :yellow })
+
+  // The timer is named after the notice, so a new notice gets its full time.
+  if not app.notice.is_empty() and ui.after(app.notice, notice_time) { app.notice.clear() }
 }

@@ -1,13 +1,59 @@
 // A Session runs the view with no terminal.
+import ./samples { forum }
 
-// Returns the text on the screen after these keys are typed.
-fn screen_after(keys: Str) -> Text {
-  var app = App {}, session = ui.Session.new((80, 24))
-  session.send_keys(keys)
-  frame = session.render((edit provider) => with ui.View = edit provider { show(edit app) })
+const up = "\x1b[A"
+const down = "\x1b[B"
+const escape = "\x1b"
+
+type Desk { app: App, session: ui.Session }
+
+fn Desk.new(take meeting: Meeting = forum()) -> Desk {
+  var desk = Desk { app: App.new(meeting), session: ui.Session.new((80, 24)) }
+  _ = desk.press("")
+  desk
+}
+
+// Types the keys, and returns the text on the screen.
+fn Desk.press(edit self, keys: Str) -> Text {
+  @session.send_keys(keys, uses_alt: false)
+  frame = @session.render((edit provider) => with ui.View = edit provider { show(edit @app) })
   frame.text()
 }
 
-test "t adds a topic" { expect screen_after("t公車專用道\r").contains("公車專用道") }
+fn screen_after(keys: Str) -> Text {
+  var desk = Desk.new()
+  desk.press(keys)
+}
+
+test "t adds a topic" { expect screen_after("t公車專用道\r").contains("│公車專用道") }
 
 test "a blank title isn't accepted" { expect screen_after("t  \r").contains("New topic") }
+
+test "a hand needs a topic" {
+  var desk = Desk.new(Meeting.new())
+  expect desk.press("p").contains("Press t to add a topic first.")
+}
+
+test "points, replies and clarifications are nested" {
+  screen = screen_after("p1\tFares\r{down}rbo\r{down}c陳怡君\rp3\r")
+  expect screen.contains("│ • Ann  Fares") and screen.contains("│   ↳ Bo")
+  expect screen.contains("│     ? 陳怡君") and screen.contains("│ • Cy")
+}
+
+test "the arrows choose between a known name and a new one" {
+  expect screen_after("pAn\r").contains("Added Ann's point.")
+  expect screen_after("pAn{down}\r").contains("Added An's point.")
+  expect screen_after("p{down}{down}An\r").contains("Added Ann's point.")
+}
+
+test "Esc adds nobody, and nor does a number that nobody has" {
+  var desk = Desk.new()
+  expect desk.press("pEve{escape}p9\r").contains("New point on Buses")
+  expect desk.app.meeting.people.size == 4 and desk.app.meeting.requests.is_empty()
+}
+
+test "a lowered hand goes once the selection leaves it" {
+  expect screen_after("p1\r{down}x").contains("• Ann")
+  expect not screen_after("p1\r{down}x{up}").contains("• Ann")
+  expect screen_after("x").contains("Select a raised hand")
+}

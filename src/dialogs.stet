@@ -1,0 +1,73 @@
+// The boxes that ask the facilitator for something.
+part of view
+
+fn show_dialog(edit app: App, dialog: Dialog) {
+  match dialog {
+    :new_topic => if text_dialog(edit app, "New topic") { app.add_topic() }
+    :new_hand(kind, under) => hand_dialog(edit app, kind, under)
+  }
+}
+
+// Returns true when Enter is pressed.
+fn text_dialog(edit app: App, title: Str) -> Bool {
+  var is_entered = false
+  ui.dialog("text", title, () => {
+    is_entered = ui.text_input("text", edit app.form.text)
+    dialog_footer(edit app, "Enter accepts")
+  })
+
+  is_entered
+}
+
+fn hand_dialog(edit app: App, kind: Kind, under: Item) {
+  title = match under {
+    :topic(topic) => "New {kind.name} on {app.meeting.outline.topics[topic].title}"
+    :request(id) => "New {kind.name} for {app.meeting.name_on(id)}"
+  }
+
+  ui.dialog("hand", title, width: :fixed(56), () => {
+    in_name = field("Who", edit app.form.text, "a name, part of one, or a number")
+    in_note = field("About", edit app.form.note, "optional")
+    if ui.has_changed("who", app.form.text) { app.form.choice = 0 }
+
+    ui.separator()
+    choices = picker.choices(app.meeting, app.form.text)
+    app.form.choice = ui.list(
+      "choices",
+      choices.size,
+      app.form.choice,
+      takes_focus: false,
+      height: :fixed(6),
+      row => ui.label(choice_text(app.meeting, choices[row])),
+    )
+
+    if (in_name or in_note) and choices.get(app.form.choice) is some(who) {
+      app.raise_hand(who, kind, under)
+    }
+
+    dialog_footer(edit app, "↑↓ choose · Tab for a note · Enter adds")
+  })
+}
+
+// Returns true when Enter is pressed in it.
+fn field(name: Str, edit value: Text, placeholder: Str) -> Bool {
+  var is_entered = false
+  ui.row(() => {
+    ui.label(name, style: strong, width: :fixed(7))
+    is_entered = ui.text_input(name, edit value, placeholder: placeholder)
+  })
+
+  is_entered
+}
+
+fn choice_text(meeting: Meeting, choice: Choice) -> Text {
+  match choice {
+    :known(id) => "{"{id + 1}".pad_start(2)} {meeting.people[id].name}"
+    :newcomer(name) => " + {name} (someone new)"
+  }
+}
+
+fn dialog_footer(edit app: App, help: Str) {
+  ui.label("{help} · Esc cancels", style: muted)
+  if ui.is_pressed(:escape) { app.dialog = none }
+}

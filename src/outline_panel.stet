@@ -1,0 +1,42 @@
+// The outline of topics and requests.
+part of view
+
+// Deeper replies line up with this level, so that there's still room for a name.
+const max_indent = 8
+
+table marker(kind: Kind) -> Str {
+  :point         => "•"
+  :reply         => "↳"
+  :clarification => "?"
+}
+
+fn outline_panel(edit app: App) {
+  ui.panel("Outline", width: :fill, height: :fill, () => {
+    item = app.selected else return ui.text("Press t to add the first topic.", style: muted)
+    rows = app.rows()
+    current = rows.find(item) else panic("the selected item is always listed")
+    chosen = ui.list("outline", rows.size, current, row => match rows[row] {
+      :topic(topic) => topic_row(app, topic)
+      :request(id) => request_row(app, id)
+    })
+
+    app.selected = rows[chosen]
+  })
+}
+
+fn topic_row(app: App, topic: TopicId) {
+  ui.label(app.meeting.outline.topics[topic].title, style: strong)
+}
+
+fn request_row(app: App, id: RequestId) {
+  request = app.meeting.requests[id]
+  indent = "  ".repeat(min(app.meeting.outline.places[id].depth, max_indent))
+  style = Style { dim: request.state is :lowered, strike: request.state is :lowered }
+  runs: List<Run> = [
+    Run { text: " {indent}{marker(request.kind)} ", style: muted },
+    Run { text: app.meeting.name_on(id), style },
+    Run { text: "  {request.note}", style: muted },
+  ]
+
+  ui.styled_text(runs, wraps: false, width: :fill)
+}

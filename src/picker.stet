@@ -1,0 +1,26 @@
+// Finds who raised a hand, from the few characters that the facilitator has time to type.
+import unicode
+import ./meeting { Meeting, PersonId }
+import ./words { Label, tidy }
+
+pub type Choice = known(PersonId) | newcomer(Label)
+
+// Lists who the text could mean, with the likeliest first. Digits mean a person's number, which
+// saves switching to an input method for the name.
+pub fn choices(meeting: Meeting, typed: Str) -> List<Choice> {
+  name = tidy(typed)
+  if unicode.nfkc(name).parse_digits(10) is some(number) {
+    return if 1 <= number <= meeting.people.size { [:known(Int(number) - 1)] } else { [] }
+  }
+
+  exact = meeting.find_person(name)
+  part = unicode.name_key(name)
+  var found = List<Choice>()
+  if exact is some(id) { found.push(:known(id)) }
+  for id, person in meeting.people {
+    if id != exact and unicode.name_key(person.name).contains(part) { found.push(:known(id)) }
+  }
+
+  if exact is none and Label.of(name) is some(label) { found.push(:newcomer(label)) }
+  found
+}
