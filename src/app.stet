@@ -2,7 +2,7 @@
 import ./meeting { Kind, Meeting }
 import ./outline { Item, RequestId }
 import ./picker { Choice }
-import ./words { Label, tidy }
+import ./words { Label, Seconds, minutes, tidy }
 
 pub type Dialog = new_topic | new_hand(Kind, under: Item)
 
@@ -17,6 +17,8 @@ pub data App {
   form: Form = Form {},
   // What the last key did, or why it did nothing.
   notice: Text = "",
+  // How much of this run of the program has been added to the meeting's clock.
+  counted: Seconds = 0,
 }
 
 pub fn App.new(take meeting: Meeting) -> App {
@@ -26,6 +28,12 @@ pub fn App.new(take meeting: Meeting) -> App {
 // A lowered hand stays in sight until the selection leaves it.
 pub fn App.rows(self) -> List<Item> {
   @meeting.outline.rows(id => @selected == :request(id) or @meeting.requests[id].state != :lowered)
+}
+
+// `elapsed` is the time since the program started. A late call loses nothing, since it catches up.
+pub fn App.tick(edit self, elapsed: Duration) {
+  @meeting.advance(elapsed.seconds() - @counted)
+  @counted = elapsed.seconds()
 }
 
 pub fn App.open(edit self, dialog: Dialog) {
@@ -62,6 +70,38 @@ pub fn App.lower_hand(edit self) {
   id = @selected_hand() else return @refuse("Select a raised hand to lower.")
   @meeting.lower_hand(id)
   @finish("Lowered {@meeting.name_on(id)}'s hand.")
+}
+
+pub fn App.call_selected(edit self) {
+  id = @selected_hand() else return @refuse("Select a raised hand to give it the floor.")
+  @give_floor(id)
+}
+
+// The selection follows the speaker, so that the next reply goes under them.
+pub fn App.give_floor(edit self, id: RequestId) {
+  @meeting.give_floor(id)
+  @selected = :request(id)
+  @finish("Gave {@meeting.name_on(id)} the floor.")
+}
+
+pub fn App.end_turn(edit self) {
+  id = @meeting.speaking() else return @refuse("Nobody has the floor.")
+  @meeting.end_turn()
+  @finish("Ended {@meeting.name_on(id)}'s turn at {minutes(@meeting.requests[id].spoken)}.")
+}
+
+pub fn App.toggle_pause(edit self) {
+  match @meeting.timer {
+    :stopped => @refuse("Nobody has the floor.")
+    :running => {
+      @meeting.pause()
+      @finish("Put the timer on hold.")
+    }
+    :paused => {
+      @meeting.resume()
+      @finish("Restarted the timer.")
+    }
+  }
 }
 
 fn App.selected_hand(self) -> RequestId? {

@@ -1,7 +1,7 @@
 // The meeting: who is there, what they've asked for, and where the time has gone.
 import unicode
 import ./outline { Item, Outline, RequestId, TopicId }
-import ./words { Label }
+import ./words { Label, Seconds }
 
 // A position in `Meeting.people`.
 pub type PersonId = Size
@@ -10,18 +10,49 @@ pub data Person { name: Label }
 
 pub type Kind = point | reply | clarification
 
-pub type State = raised | lowered
+pub type State = raised | lowered | called(at: Seconds)
 
-pub data Request { person: PersonId, kind: Kind, note: Text, state: State = :raised }
+pub data Request {
+  person: PersonId,
+  kind: Kind,
+  note: Text,
+  raised_at: Seconds,
+  state: State = :raised,
+  spoken: Seconds = 0,
+}
+
+// While the timer is paused, the speaker keeps the floor but isn't charged for it.
+pub type Timer = stopped | running | paused
 
 pub type Meeting {
   pub readonly people: List<Person> = [],
   pub readonly requests: List<Request> = [],
   pub readonly outline: Outline = Outline.new(),
+  // How long the meeting has lasted. Every other time of day here is a reading of this clock.
+  pub readonly clock: Seconds = 0,
+  pub readonly timer: Timer = :stopped,
+  // How long the timer has run, in all.
+  pub readonly timed: Seconds = 0,
+  // The request that has the floor, or that had it last.
+  pub readonly latest: RequestId? = none,
 }
   // Every request has one speaker, and one place in the outline.
   claim every request in @requests { request.person < @people.size }
   claim @outline.places.size == @requests.size
+
+  // Every timed second belongs to exactly one request, and so to its speaker and its topic.
+  claim @timed == @requests.sum(request => request.spoken)
+  claim every request in @requests { request.spoken == 0 or request.state is :called(_) }
+
+  // The timer never runs for nobody.
+  claim @timer is :stopped or @latest is not none
+  claim if @latest is some(id) { id < @requests.size and @requests[id].state is :called(_) }
+
+  claim @timed <= @clock
+  claim every request in @requests { request.raised_at <= @clock }
+  claim every request in @requests {
+    if request.state is :called(at) { request.raised_at <= at }
+  }
 
 pub data NameTaken {}
 
@@ -49,7 +80,7 @@ pub fn Meeting.raise_hand(
 ) -> RequestId {
   require person < @people.size, @outline.has(under)
 
-  @requests.push(Request { person, kind, note })
+  @requests.push(Request { person, kind, note, raised_at: @clock })
   @outline.add_request(under)
 }
 
@@ -58,6 +89,65 @@ pub fn Meeting.lower_hand(edit self, id: RequestId) {
 
   @requests[id].state = :lowered
 }
+
+// Ends the current turn, if there is one, and starts timing this request.
+pub fn Meeting.give_floor(edit self, id: RequestId) {
+  require @is_raised(id)
+  claim @speaking() == id and @timer is :running
+
+  @end_turn()
+  @requests[id].state = :called(@clock)
+  @latest = id
+  @timer = :running
+}
+
+pub fn Meeting.end_turn(edit self) { @timer = :stopped }
+
+pub fn Meeting.pause(edit self) {
+  if @timer is :running { @timer = :paused }
+}
+
+pub fn Meeting.resume(edit self) {
+  if @timer is :paused { @timer = :running }
+}
+
+pub fn Meeting.advance(edit self, seconds: Seconds) {
+  claim @clock == old @clock + seconds and @timer == old @timer and @latest == old @latest
+
+  // While the timer runs, the seconds go to the request that has the floor, and to no other.
+  claim @requests.size == old @requests.size
+  claim every id, before in old @requests {
+    is_timed = @timer is :running and @latest == id
+    @requests[id].spoken == before.spoken + if is_timed { seconds } else { 0 }
+  }
+
+  @clock += seconds
+  if @timer is :running and @latest is some(id) {
+    @requests[id].spoken += seconds
+    @timed += seconds
+  }
+}
+
+// Returns the request that has the floor.
+pub fn Meeting.speaking(self) -> RequestId? {
+  if @timer is :stopped { none } else { @latest }
+}
+
+pub fn Meeting.time_used(self, person: PersonId) -> Int {
+  @requests.sum(request => if request.person == person { request.spoken } else { 0 })
+}
+
+pub fn Meeting.time_on(self, topic: TopicId) -> Int {
+  var total = 0
+  for id, request in @requests {
+    if @outline.places[id].topic == topic { total += request.spoken }
+  }
+
+  total
+}
+
+// How long this hand has been up.
+pub fn Meeting.hand_wait(self, id: RequestId) -> Int { @clock - @requests[id].raised_at }
 
 pub fn Meeting.is_raised(self, id: RequestId) -> Bool {
   id < @requests.size and @requests[id].state is :raised

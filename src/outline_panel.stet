@@ -25,18 +25,32 @@ fn outline_panel(edit app: App) {
 }
 
 fn topic_row(app: App, topic: TopicId) {
-  ui.label(app.meeting.outline.topics[topic].title, style: strong)
+  title = Run { text: app.meeting.outline.topics[topic].title, style: strong }
+  spread([title], Run { text: minutes(app.meeting.time_on(topic)), style: strong })
 }
 
 fn request_row(app: App, id: RequestId) {
   request = app.meeting.requests[id]
   indent = "  ".repeat(min(app.meeting.outline.places[id].depth, max_indent))
-  style = Style { dim: request.state is :lowered, strike: request.state is :lowered }
+  status = request_status(app, id)
   runs: List<Run> = [
     Run { text: " {indent}{marker(request.kind)} ", style: muted },
-    Run { text: app.meeting.name_on(id), style },
+    Run { text: app.meeting.name_on(id), style: status.style },
     Run { text: "  {request.note}", style: muted },
   ]
 
-  ui.styled_text(runs, wraps: false, width: :fill)
+  spread(runs, status)
+}
+
+fn request_status(app: App, id: RequestId) -> Run {
+  request = app.meeting.requests[id]
+  match request.state {
+    :raised => Run { text: "waiting {minutes(app.meeting.hand_wait(id))}" }
+    :lowered => Run { text: "lowered", style: Style { dim: true, strike: true } }
+    :called(_) if app.meeting.speaking() == id => Run {
+      text: "speaking {minutes(request.spoken)}",
+      style: live,
+    }
+    :called(_) => Run { text: "spoke {minutes(request.spoken)}", style: muted }
+  }
 }

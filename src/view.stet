@@ -1,5 +1,5 @@
 // What the screen shows, and what each key does.
-part outline_panel, dialogs
+part floor_panels, outline_panel, dialogs
 
 import extra/term_ui as ui
 import extra/tui { Run, Style }
@@ -7,14 +7,20 @@ import ./app { App, Dialog }
 import ./meeting { Kind, Meeting }
 import ./outline { Item, RequestId, TopicId }
 import ./picker { Choice }
+import ./words { minutes }
 
 const muted = Style { dim: true }
 const strong = Style { bold: true }
+const live = Style { color: :green, bold: true }
 
+const tick = 250ms
 const notice_time = 8s
 
 // This runs again after every key or timer, so it changes the state only inside handlers.
 pub fn show(edit app: App) {
+  if ui.every("clock", tick) { app.tick(ui.elapsed()) }
+
+  speaker_panel(app.meeting)
   outline_panel(edit app)
   notice_line(edit app)
   keys(edit app)
@@ -27,6 +33,9 @@ fn keys(edit app: App) {
   if ui.is_pressed(:char('p'), help: "point") { app.ask_who(:point) }
   if ui.is_pressed(:char('r'), help: "reply") { app.ask_who(:reply) }
   if ui.is_pressed(:char('c'), help: "clarify") { app.ask_who(:clarification) }
+  if ui.is_pressed(:enter, help: "call") { app.call_selected() }
+  if ui.is_pressed(:char('s'), help: "stop") { app.end_turn() }
+  if ui.is_pressed(:char('h'), help: "hold") { app.toggle_pause() }
   if ui.is_pressed(:char('x'), help: "lower") { app.lower_hand() }
   if ui.is_pressed(:char('q'), help: "quit") { ui.quit() }
 }
@@ -36,4 +45,12 @@ fn notice_line(edit app: App) {
 
   // The timer is named after the notice, so a new notice gets its full time.
   if not app.notice.is_empty() and ui.after(app.notice, notice_time) { app.notice.clear() }
+}
+
+// Draws one line with text at both ends. If there isn't room, the left one is cut short.
+fn spread(take left: List<Run>, right: Run) {
+  ui.row(gap: 1, () => {
+    ui.styled_text(left, wraps: false, width: :fill)
+    ui.label(right.text, style: right.style)
+  })
 }

@@ -20,6 +20,11 @@ fn Desk.press(edit self, keys: Str) -> Text {
   frame.text()
 }
 
+fn Desk.wait(edit self, time: Duration) -> Text {
+  @session.advance(time)
+  @press("")
+}
+
 fn screen_after(keys: Str) -> Text {
   var desk = Desk.new()
   desk.press(keys)
@@ -56,4 +61,32 @@ test "a lowered hand goes once the selection leaves it" {
   expect screen_after("p1\r{down}x").contains("• Ann")
   expect not screen_after("p1\r{down}x{up}").contains("• Ann")
   expect screen_after("x").contains("Select a raised hand")
+}
+
+test "Enter starts a turn, h holds the timer and s ends the turn" {
+  var desk = Desk.new()
+  _ = desk.press("p1\rp2\r{down}\r")
+  screen = desk.wait(65s)
+  expect screen.contains("speaking 1:05") and screen.contains("waiting 1:05")
+
+  expect desk.press("h").contains("on hold")
+  screen_on_hold = desk.wait(10s)
+  expect screen_on_hold.contains("speaking 1:05") and screen_on_hold.contains("waiting 1:15")
+
+  _ = desk.press("h")
+  _ = desk.wait(5s)
+  expect desk.press("s").contains("spoke 1:10")
+}
+
+test "the timer runs on while a dialog is open, and keeps fractions of a second" {
+  var desk = Desk.new()
+  _ = desk.press("p1\r{down}\rr")
+  for _ in 0..10 { _ = desk.wait(700ms) }
+  expect desk.app.meeting.timed == 7
+}
+
+test "only a raised hand can be given the floor" {
+  expect screen_after("\r").contains("Select a raised hand")
+  expect screen_after("p1\r{down}\rs\r").contains("Select a raised hand")
+  expect screen_after("s").contains("Nobody has the floor.")
 }

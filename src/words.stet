@@ -1,8 +1,11 @@
-// Text that people type.
+// Text that people type and read.
 import unicode
 
 // A name or a title.
 pub type Label = Text where not it.is_empty(), "can't be blank"
+
+// Time is counted in whole seconds, so that the totals that people read add up exactly.
+pub type Seconds = Size
 
 // Returns the text as one line that's safe to print, with single spaces between its words.
 pub fn tidy(typed: Str) -> Text {
@@ -15,3 +18,7 @@ pub fn tidy(typed: Str) -> Text {
 expect tidy("  Bus \t lanes\n") == "Bus lanes"
 expect tidy("\u{3000}陳怡君\u{3000}") == "陳怡君"
 expect tidy("a\x1b[2Jb") == "a [2Jb"
+
+pub fn minutes(seconds: Int) -> Text { "{seconds / 60}:{(seconds % 60).zero_pad(2)}" }
+
+expect minutes(0) == "0:00" and minutes(65) == "1:05" and minutes(7200) == "120:00"
