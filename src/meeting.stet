@@ -1,12 +1,26 @@
 // The meeting: who is there, what they've asked for, and where the time has gone.
+part line
+
 import unicode
 import ./outline { Item, Outline, RequestId, TopicId }
 import ./words { Label, Seconds }
 
+pub const default_pass_limit = 3
+
 // A position in `Meeting.people`.
 pub type PersonId = Size
 
-pub data Person { name: Label }
+// People with a hand up stand in one line, however many hands each has. They join it at the back
+// with their first hand, and again after each turn. The last three fields start afresh then, and
+// mean nothing while no hand is up.
+pub data Person {
+  name: Label,
+  // Lower tickets joined the line earlier.
+  ticket: Size = 0,
+  waiting_since: Seconds = 0,
+  // How many times someone behind them has been given the floor.
+  passes: Size = 0,
+}
 
 pub type Kind = point | reply | clarification
 
@@ -35,6 +49,9 @@ pub type Meeting {
   pub readonly timed: Seconds = 0,
   // The request that has the floor, or that had it last.
   pub readonly latest: RequestId? = none,
+  // How many times it's agreed that someone may be passed over.
+  pub pass_limit: Size = default_pass_limit,
+  last_ticket: Size = 0,
 }
   // Every request has one speaker, and one place in the outline.
   claim every request in @requests { request.person < @people.size }
@@ -49,6 +66,9 @@ pub type Meeting {
   claim if @latest is some(id) { id < @requests.size and @requests[id].state is :called(_) }
 
   claim @timed <= @clock
+  claim every person in @people {
+    person.ticket <= @last_ticket and person.waiting_since <= @clock
+  }
   claim every request in @requests { request.raised_at <= @clock }
   claim every request in @requests {
     if request.state is :called(at) { request.raised_at <= at }
@@ -80,6 +100,10 @@ pub fn Meeting.raise_hand(
 ) -> RequestId {
   require person < @people.size, @outline.has(under)
 
+  // A further hand doesn't cost anyone their place.
+  claim if (old self).has_hand_up(person) { @people == old @people }
+
+  if not @has_hand_up(person) { @join_line(person) }
   @requests.push(Request { person, kind, note, raised_at: @clock })
   @outline.add_request(under)
 }
@@ -95,13 +119,34 @@ pub fn Meeting.give_floor(edit self, id: RequestId) {
   require @is_raised(id)
   claim @speaking() == id and @timer is :running
 
+  // Everyone who's passed over has it counted. Only a turn of their own clears anyone's count.
+  claim @people.size == old @people.size
+  claim every person, before in old @people {
+    if (old self).passes_over(id, person) {
+      @people[person].passes == before.passes + 1
+    } else if person == @requests[id].person or (old self).is_speaking(person) {
+      @people[person].passes == 0
+    } else {
+      @people[person].passes == before.passes
+    }
+  }
+
+  is_passed = List.filled_by(@people.size, person => @passes_over(id, person))
   @end_turn()
+  for person in 0..@people.size {
+    if is_passed[person] { @people[person].passes += 1 }
+  }
+
+  @people[@requests[id].person].passes = 0
   @requests[id].state = :called(@clock)
   @latest = id
   @timer = :running
 }
 
-pub fn Meeting.end_turn(edit self) { @timer = :stopped }
+pub fn Meeting.end_turn(edit self) {
+  if @speaking() is some(id) { @join_line(@requests[id].person) }
+  @timer = :stopped
+}
 
 pub fn Meeting.pause(edit self) {
   if @timer is :running { @timer = :paused }
