@@ -78,6 +78,10 @@ pub data NameTaken {}
 
 pub fn Meeting.new() -> Meeting { Meeting {} }
 
+pub fn Meeting.everyone(self) -> List<PersonId> {
+  List.filled_by(@people.size, person => Size(person))
+}
+
 pub fn Meeting.find_person(self, name: Str) -> PersonId? {
   key = unicode.name_key(name)
   @people.find_where(person => unicode.name_key(person.name) == key)

@@ -59,6 +59,13 @@ pub fn Outline.topic_of(self, item: Item) -> TopicId {
   }
 }
 
+// Returns the request that began the thread that this one is in.
+pub fn Outline.root_of(self, id: RequestId) -> RequestId {
+  var root = id
+  while @places[root].parent is some(parent) { root = parent }
+  root
+}
+
 fn Outline.place_under(self, item: Item) -> Place {
   match item {
     :topic(topic) => Place { topic, parent: none, depth: 0 }
