@@ -2,9 +2,10 @@
 import ./meeting { Kind, Meeting }
 import ./outline { Item, RequestId }
 import ./picker { Choice }
-import ./words { Label, Seconds, minutes, tidy }
+import ./proposal { propose, wronged_by }
+import ./words { Label, Seconds, minutes, tidy, whole_number }
 
-pub type Dialog = new_topic | new_hand(Kind, under: Item)
+pub type Dialog = new_topic | new_hand(Kind, under: Item) | pass_limit | confirm_floor(RequestId)
 
 // What's been entered in the dialog.
 pub data Form { text: Text = "", note: Text = "", choice: Size = 0 }
@@ -13,6 +14,7 @@ pub data App {
   meeting: Meeting,
   // This is none only while there are no topics.
   selected: Item?,
+  people_row: Size = 0,
   dialog: Dialog? = none,
   form: Form = Form {},
   // What the last key did, or why it did nothing.
@@ -72,9 +74,15 @@ pub fn App.lower_hand(edit self) {
   @finish("Lowered {@meeting.name_on(id)}'s hand.")
 }
 
+pub fn App.call_proposed(edit self) {
+  id = propose(@meeting) else return @refuse("There's nobody to propose.")
+  @give_floor(id)
+}
+
+// The facilitator may overrule the proposal, but is asked first if that would break the agreement.
 pub fn App.call_selected(edit self) {
   id = @selected_hand() else return @refuse("Select a raised hand to give it the floor.")
-  @give_floor(id)
+  if wronged_by(@meeting, id).is_empty() { @give_floor(id) } else { @open(:confirm_floor(id)) }
 }
 
 // The selection follows the speaker, so that the next reply goes under them.
@@ -102,6 +110,12 @@ pub fn App.toggle_pause(edit self) {
       @finish("Restarted the timer.")
     }
   }
+}
+
+pub fn App.set_pass_limit(edit self) {
+  limit = whole_number(@form.text) else return @refuse("Type a whole number, such as 3.")
+  @meeting.pass_limit = limit
+  @finish("Set the limit to {limit.with_noun("pass", "passes")}.")
 }
 
 fn App.selected_hand(self) -> RequestId? {

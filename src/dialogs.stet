@@ -5,6 +5,11 @@ fn show_dialog(edit app: App, dialog: Dialog) {
   match dialog {
     :new_topic => if text_dialog(edit app, "New topic") { app.add_topic() }
     :new_hand(kind, under) => hand_dialog(edit app, kind, under)
+    :pass_limit => {
+      title = "Most times to pass someone over (now {app.meeting.pass_limit})"
+      if text_dialog(edit app, title) { app.set_pass_limit() }
+    }
+    :confirm_floor(id) => floor_dialog(edit app, id)
   }
 }
 
@@ -25,7 +30,7 @@ fn hand_dialog(edit app: App, kind: Kind, under: Item) {
     :request(id) => "New {kind.name} for {app.meeting.name_on(id)}"
   }
 
-  ui.dialog("hand", title, width: :fixed(56), () => {
+  ui.dialog("hand", title, width: :fixed(60), () => {
     in_name = field("Who", edit app.form.text, "a name, part of one, or a number")
     in_note = field("About", edit app.form.note, "optional")
     if ui.has_changed("who", app.form.text) { app.form.choice = 0 }
@@ -65,6 +70,15 @@ fn choice_text(meeting: Meeting, choice: Choice) -> Text {
     :known(id) => "{"{id + 1}".pad_start(2)} {meeting.people[id].name}"
     :newcomer(name) => " + {name} (someone new)"
   }
+}
+
+fn floor_dialog(edit app: App, id: RequestId) {
+  names = wronged_by(app.meeting, id).map(person => app.meeting.people[person].name)
+  ui.dialog("floor", "Call {app.meeting.name_on(id)} anyway?", () => {
+    ui.text("That goes past the agreed limit for {names.join(", ")}.")
+    if ui.is_pressed(:char('y')) { app.give_floor(id) }
+    dialog_footer(edit app, "y gives the floor")
+  })
 }
 
 fn dialog_footer(edit app: App, help: Str) {

@@ -1,8 +1,8 @@
-// The top of the screen, which says who has the floor.
+// The top of the screen, which says who has the floor and who should have it next.
 part of view
 
 fn speaker_panel(meeting: Meeting) {
-  ui.panel("Speaking", width: :fill, height: :fixed(5), padding: (1, 0), () => {
+  ui.panel("Speaking", width: :percent(40), height: :fixed(5), padding: (1, 0), () => {
     if meeting.speaking() is some(id) {
       is_paused = meeting.timer is :paused
       style = if is_paused { Style { color: :yellow, bold: true } } else { live }
@@ -18,8 +18,35 @@ fn speaker_panel(meeting: Meeting) {
     }
 
     ui.spacer()
-    ui.label("Meeting {minutes(meeting.clock)}", style: muted)
+    depth = if meeting.latest is some(id) { meeting.outline.places[id].depth } else { 0 }
+    spread([Run { text: "Meeting {minutes(meeting.clock)}", style: muted }], Run {
+      text: if depth > 0 { "{depth} deep" } else { "" },
+      style: Style { color: :yellow },
+    })
   })
+}
+
+fn proposal_panel(meeting: Meeting, proposed: RequestId?) {
+  ui.panel("Next", width: :fill, height: :fixed(5), padding: (1, 0), () => {
+    id = proposed else return ui.label("No hands are up.", style: muted)
+    person = meeting.requests[id].person
+    warning = if meeting.is_at_limit(person) { "can't be passed over" } else { "" }
+    spread([Run { text: meeting.name_on(id), style: upcoming }], Run {
+      text: warning,
+      style: urgent,
+    })
+
+    ui.label(subject(meeting, id))
+    ui.label(reasons(meeting, id), style: muted)
+  })
+}
+
+// Gives the facilitator the facts behind a proposal, to tell the room.
+fn reasons(meeting: Meeting, id: RequestId) -> Text {
+  facts = merits(meeting, id)
+  used = if facts.time_used == 0 { "unheard" } else { "used {minutes(facts.time_used)}" }
+  depth = if facts.depth > 0 { " · {facts.depth} deep" } else { "" }
+  "{used} · waited {minutes(facts.waited)}{depth}"
 }
 
 // Says what a request is about, as in "reply to Ann: Fares".

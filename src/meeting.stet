@@ -186,6 +186,9 @@ pub fn Meeting.time_used(self, person: PersonId) -> Int {
   @requests.sum(request => if request.person == person { request.spoken } else { 0 })
 }
 
+// Someone who was called but never spoke, as when they'd stepped out, hasn't been heard.
+pub fn Meeting.is_heard(self, person: PersonId) -> Bool { @time_used(person) > 0 }
+
 pub fn Meeting.time_on(self, topic: TopicId) -> Int {
   var total = 0
   for id, request in @requests {

@@ -10,14 +10,14 @@ table marker(kind: Kind) -> Str {
   :clarification => "?"
 }
 
-fn outline_panel(edit app: App) {
+fn outline_panel(edit app: App, proposed: RequestId?) {
   ui.panel("Outline", width: :fill, height: :fill, () => {
     item = app.selected else return ui.text("Press t to add the first topic.", style: muted)
     rows = app.rows()
     current = rows.find(item) else panic("the selected item is always listed")
     chosen = ui.list("outline", rows.size, current, row => match rows[row] {
       :topic(topic) => topic_row(app, topic)
-      :request(id) => request_row(app, id)
+      :request(id) => request_row(app, id, is_proposed: id == proposed)
     })
 
     app.selected = rows[chosen]
@@ -29,10 +29,10 @@ fn topic_row(app: App, topic: TopicId) {
   spread([title], Run { text: minutes(app.meeting.time_on(topic)), style: strong })
 }
 
-fn request_row(app: App, id: RequestId) {
+fn request_row(app: App, id: RequestId, is_proposed: Bool) {
   request = app.meeting.requests[id]
   indent = "  ".repeat(min(app.meeting.outline.places[id].depth, max_indent))
-  status = request_status(app, id)
+  status = request_status(app, id, is_proposed)
   runs: List<Run> = [
     Run { text: " {indent}{marker(request.kind)} ", style: muted },
     Run { text: app.meeting.name_on(id), style: status.style },
@@ -42,10 +42,12 @@ fn request_row(app: App, id: RequestId) {
   spread(runs, status)
 }
 
-fn request_status(app: App, id: RequestId) -> Run {
+fn request_status(app: App, id: RequestId, is_proposed: Bool) -> Run {
   request = app.meeting.requests[id]
+  wait = minutes(app.meeting.hand_wait(id))
   match request.state {
-    :raised => Run { text: "waiting {minutes(app.meeting.hand_wait(id))}" }
+    :raised if is_proposed => Run { text: "next {wait}", style: upcoming }
+    :raised => Run { text: "waiting {wait}" }
     :lowered => Run { text: "lowered", style: Style { dim: true, strike: true } }
     :called(_) if app.meeting.speaking() == id => Run {
       text: "speaking {minutes(request.spoken)}",

@@ -1,7 +1,7 @@
 // Finds who raised a hand, from the few characters that the facilitator has time to type.
 import unicode
 import ./meeting { Meeting, PersonId }
-import ./words { Label, tidy }
+import ./words { Label, tidy, whole_number }
 
 pub type Choice = known(PersonId) | newcomer(Label)
 
@@ -9,8 +9,8 @@ pub type Choice = known(PersonId) | newcomer(Label)
 // saves switching to an input method for the name.
 pub fn choices(meeting: Meeting, typed: Str) -> List<Choice> {
   name = tidy(typed)
-  if unicode.nfkc(name).parse_digits(10) is some(number) {
-    return if 1 <= number <= meeting.people.size { [:known(Int(number) - 1)] } else { [] }
+  if whole_number(name) is some(number) {
+    return if 1 <= number <= meeting.people.size { [:known(number - 1)] } else { [] }
   }
 
   exact = meeting.find_person(name)

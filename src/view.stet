@@ -1,17 +1,20 @@
 // What the screen shows, and what each key does.
-part floor_panels, outline_panel, dialogs
+part floor_panels, outline_panel, people_panel, dialogs
 
 import extra/term_ui as ui
 import extra/tui { Run, Style }
 import ./app { App, Dialog }
-import ./meeting { Kind, Meeting }
+import ./meeting { Kind, Meeting, PersonId }
 import ./outline { Item, RequestId, TopicId }
 import ./picker { Choice }
+import ./proposal { merits, propose, wronged_by }
 import ./words { minutes }
 
 const muted = Style { dim: true }
 const strong = Style { bold: true }
 const live = Style { color: :green, bold: true }
+const upcoming = Style { color: :cyan, bold: true }
+const urgent = Style { color: :red, bold: true }
 
 const tick = 250ms
 const notice_time = 8s
@@ -20,8 +23,17 @@ const notice_time = 8s
 pub fn show(edit app: App) {
   if ui.every("clock", tick) { app.tick(ui.elapsed()) }
 
-  speaker_panel(app.meeting)
-  outline_panel(edit app)
+  proposed = propose(app.meeting)
+  ui.row(() => {
+    speaker_panel(app.meeting)
+    proposal_panel(app.meeting, proposed)
+  })
+
+  ui.row(height: :fill, () => {
+    outline_panel(edit app, proposed)
+    people_panel(edit app)
+  })
+
   notice_line(edit app)
   keys(edit app)
   ui.key_help()
@@ -29,6 +41,7 @@ pub fn show(edit app: App) {
 }
 
 fn keys(edit app: App) {
+  if ui.is_pressed(:char(' '), help: "next") { app.call_proposed() }
   if ui.is_pressed(:char('t'), help: "topic") { app.open(:new_topic) }
   if ui.is_pressed(:char('p'), help: "point") { app.ask_who(:point) }
   if ui.is_pressed(:char('r'), help: "reply") { app.ask_who(:reply) }
@@ -37,6 +50,7 @@ fn keys(edit app: App) {
   if ui.is_pressed(:char('s'), help: "stop") { app.end_turn() }
   if ui.is_pressed(:char('h'), help: "hold") { app.toggle_pause() }
   if ui.is_pressed(:char('x'), help: "lower") { app.lower_hand() }
+  if ui.is_pressed(:char('l'), help: "limit") { app.open(:pass_limit) }
   if ui.is_pressed(:char('q'), help: "quit") { ui.quit() }
 }
 

@@ -67,11 +67,11 @@ test "Enter starts a turn, h holds the timer and s ends the turn" {
   var desk = Desk.new()
   _ = desk.press("p1\rp2\r{down}\r")
   screen = desk.wait(65s)
-  expect screen.contains("speaking 1:05") and screen.contains("waiting 1:05")
+  expect screen.contains("speaking 1:05") and screen.contains("next 1:05")
 
   expect desk.press("h").contains("on hold")
   screen_on_hold = desk.wait(10s)
-  expect screen_on_hold.contains("speaking 1:05") and screen_on_hold.contains("waiting 1:15")
+  expect screen_on_hold.contains("speaking 1:05") and screen_on_hold.contains("next 1:15")
 
   _ = desk.press("h")
   _ = desk.wait(5s)
@@ -89,4 +89,35 @@ test "only a raised hand can be given the floor" {
   expect screen_after("\r").contains("Select a raised hand")
   expect screen_after("p1\r{down}\rs\r").contains("Select a raised hand")
   expect screen_after("s").contains("Nobody has the floor.")
+}
+
+test "Space calls whoever is proposed, and a reply then goes under them" {
+  var desk = Desk.new()
+  _ = desk.press("p1\rp2\r ")
+  _ = desk.wait(30s)
+  screen = desk.press("r3\tToo dear\r")
+  expect screen.contains("reply to Ann: Too dear")
+  expect screen.contains("unheard · waited 0:00 · 1 deep") and screen.contains("3 of 4 unheard")
+
+  expect desk.press(" ").contains("Gave Cy the floor.")
+  expect desk.wait(1s).contains("1/3")
+}
+
+test "Space with no hands up leaves the speaker alone" {
+  screen = screen_after("p1\r  ")
+  expect screen.contains("nobody to propose") and screen.contains("speaking 0:00")
+}
+
+test "going past the limit has to be confirmed" {
+  var desk = Desk.new()
+  expect desk.press("l1\rp1\rp2\rp3\r{down}{down}\r").contains("can't be passed over")
+  expect desk.press("{down}\r").contains("past the agreed limit for Ann.")
+  expect desk.press("\r{escape}").contains("1/1") and desk.app.meeting.speaking() == 1
+  expect desk.press("\ry").contains("2/1") and desk.app.meeting.speaking() == 2
+}
+
+test "the limit has to be a whole number" {
+  var desk = Desk.new()
+  expect desk.press("l{each("", "-1", "two", "9".repeat(30))}\r").contains("Type a whole number")
+  expect desk.app.meeting.pass_limit == 3
 }

@@ -19,6 +19,11 @@ expect tidy("  Bus \t lanes\n") == "Bus lanes"
 expect tidy("\u{3000}陳怡君\u{3000}") == "陳怡君"
 expect tidy("a\x1b[2Jb") == "a [2Jb"
 
+// An input method for Chinese may send full-width digits.
+pub fn whole_number(typed: Str) -> Size? { Size.of(try unicode.nfkc(tidy(typed)).parse_digits(10)) }
+
+expect whole_number(" 12") == 12 and whole_number("１２") == 12 and whole_number("-1") is none
+
 pub fn minutes(seconds: Int) -> Text { "{seconds / 60}:{(seconds % 60).zero_pad(2)}" }
 
 expect minutes(0) == "0:00" and minutes(65) == "1:05" and minutes(7200) == "120:00"

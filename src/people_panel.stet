@@ -1,0 +1,55 @@
+// Everyone in the room, with the front of the line at the top.
+part of view
+
+const people_columns = [
+  ui.TableColumn { title: "#", width: :fixed(3), align: :right },
+  ui.TableColumn { title: "Name" },
+  ui.TableColumn { title: "Used", width: :fixed(6), align: :right },
+  ui.TableColumn { title: "Wait", width: :fixed(6), align: :right },
+  ui.TableColumn { title: "Pass", width: :fixed(4), align: :right },
+]
+
+fn people_panel(edit app: App) {
+  people = in_line_order(app.meeting)
+  unheard = people.count(person => not app.meeting.is_heard(person))
+  ui.panel("People: {unheard} of {people.size} unheard", width: :percent(45), height: :fill, () => {
+    app.people_row = ui.table_list(
+      "people",
+      people_columns,
+      people.size,
+      app.people_row,
+      (row, column) => person_cell(app.meeting, people[row], column),
+    )
+  })
+}
+
+// After those in line come the others, with the quietest first.
+fn in_line_order(meeting: Meeting) -> List<PersonId> {
+  meeting.everyone().sorted_by(person => if meeting.has_hand_up(person) {
+    (0, meeting.place_in_line(person))
+  } else {
+    (1, meeting.time_used(person))
+  })
+}
+
+fn person_cell(meeting: Meeting, person: PersonId, column: Size) {
+  is_waiting = meeting.has_hand_up(person)
+  text = match column {
+    0 => "{person + 1}"
+    1 => "{meeting.people[person].name}"
+    2 => if meeting.is_heard(person) { minutes(meeting.time_used(person)) } else { "-" }
+    _ if not is_waiting => ""
+    3 => minutes(meeting.wait_of(person))
+    else => "{meeting.people[person].passes}/{meeting.pass_limit}"
+  }
+
+  style = if meeting.is_speaking(person) {
+    live
+  } else if is_waiting and meeting.is_at_limit(person) {
+    urgent
+  } else {
+    Style { dim: not is_waiting }
+  }
+
+  ui.label(text, style: style, align: people_columns[column].align)
+}
