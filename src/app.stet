@@ -112,10 +112,28 @@ pub fn App.toggle_pause(edit self) {
   }
 }
 
+pub fn App.toggle_parked(edit self) {
+  item = @selected else return @refuse("There's nothing to park.")
+  is_parked = @meeting.outline.is_parked(item)
+  if not is_parked and item is :request(id) and @meeting.outline.is_set_aside(id) {
+    return @refuse("That's inside a parked thread. Press k on the row marked [parked].")
+  }
+
+  @meeting.set_parked(item, not is_parked)
+  @finish("{if is_parked { "Brought back" } else { "Parked" }} {@describe(item)}.")
+}
+
 pub fn App.set_pass_limit(edit self) {
   limit = whole_number(@form.text) else return @refuse("Type a whole number, such as 3.")
   @meeting.pass_limit = limit
   @finish("Set the limit to {limit.with_noun("pass", "passes")}.")
+}
+
+fn App.describe(self, item: Item) -> Text {
+  match item {
+    :topic(topic) => "the topic {@meeting.outline.topics[topic].title}"
+    :request(id) => "{@meeting.name_on(id)}'s thread"
+  }
 }
 
 fn App.selected_hand(self) -> RequestId? {

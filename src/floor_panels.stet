@@ -28,7 +28,7 @@ fn speaker_panel(meeting: Meeting) {
 
 fn proposal_panel(meeting: Meeting, proposed: RequestId?) {
   ui.panel("Next", width: :fill, height: :fixed(5), padding: (1, 0), () => {
-    id = proposed else return ui.label("No hands are up.", style: muted)
+    id = proposed else return ui.label(why_nobody(meeting), style: muted)
     person = meeting.requests[id].person
     warning = if meeting.is_at_limit(person) { "can't be passed over" } else { "" }
     spread([Run { text: meeting.name_on(id), style: upcoming }], Run {
@@ -39,6 +39,11 @@ fn proposal_panel(meeting: Meeting, proposed: RequestId?) {
     ui.label(subject(meeting, id))
     ui.label(reasons(meeting, id), style: muted)
   })
+}
+
+fn why_nobody(meeting: Meeting) -> Str {
+  has_hands = meeting.requests.any(request => request.state is :raised)
+  if has_hands { "Every raised hand is parked." } else { "No hands are up." }
 }
 
 // Gives the facilitator the facts behind a proposal, to tell the room.

@@ -118,6 +118,16 @@ pub fn Meeting.lower_hand(edit self, id: RequestId) {
   @requests[id].state = :lowered
 }
 
+pub fn Meeting.set_parked(edit self, item: Item, is_parked: Bool) {
+  require @outline.has(item)
+
+  // Nobody's wait, place in line or count of passes changes.
+  claim identical(self, Meeting { ..old self, outline: @outline })
+  claim @outline.is_parked(item) == is_parked
+
+  @outline.set_parked(item, is_parked)
+}
+
 // Ends the current turn, if there is one, and starts timing this request.
 pub fn Meeting.give_floor(edit self, id: RequestId) {
   require @is_raised(id)

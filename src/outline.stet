@@ -11,10 +11,11 @@ pub type RequestId = Size
 // A row of the outline. Its *thread* is the item together with everything that's nested under it.
 pub type Item = topic(TopicId) | request(RequestId)
 
-pub data Topic { title: Label }
+pub data Topic { title: Label, is_parked: Bool = false }
 
-// A request that's directly under its topic has no parent, and a depth of 0.
-pub data Place { topic: TopicId, parent: RequestId?, depth: Size }
+// A request that's directly under its topic has no parent, and a depth of 0. Parking marks only
+// the top of a thread, so a thread that was parked inside it stays parked when it's brought back.
+pub data Place { topic: TopicId, parent: RequestId?, depth: Size, is_parked: Bool = false }
 
 pub type Outline { pub readonly topics: List<Topic> = [], pub readonly places: List<Place> = [] }
   // Every request is under one topic.
@@ -43,6 +44,31 @@ pub fn Outline.add_request(edit self, under: Item) -> RequestId {
 
   @places.push(@place_under(under))
   @places.size - 1
+}
+
+pub fn Outline.set_parked(edit self, item: Item, is_parked: Bool) {
+  match item {
+    :topic(topic) => @topics[topic].is_parked = is_parked
+    :request(id) => @places[id].is_parked = is_parked
+  }
+}
+
+// Says whether the item is the top of a parked thread.
+pub fn Outline.is_parked(self, item: Item) -> Bool {
+  match item {
+    :topic(topic) => @topics[topic].is_parked
+    :request(id) => @places[id].is_parked
+  }
+}
+
+// Says whether the request is anywhere in a parked thread or topic.
+pub fn Outline.is_set_aside(self, id: RequestId) -> Bool {
+  var at = id
+  while not @places[at].is_parked {
+    at = @places[at].parent else return @topics[@places[at].topic].is_parked
+  }
+
+  true
 }
 
 pub fn Outline.has(self, item: Item) -> Bool {

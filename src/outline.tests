@@ -36,3 +36,15 @@ test "a hidden request stays while a reply to it is shown" {
   expect sample().sketch(hidden: [0, 1, 2, 5]) == "[Buses] 0 .2 ..4 3 [Parks]"
   expect sample().sketch(hidden: [0, 2, 4, 5]) == "[Buses] 3 [Parks] 1"
 }
+
+fn Outline.set_aside(self) -> List<Int> { [0, 1, 2, 3, 4, 5].filter(id => @is_set_aside(id)) }
+
+test "parking covers a whole thread, and an inner one stays parked when the outer comes back" {
+  var outline = sample()
+  outline.set_parked(:request(2), true)
+  expect outline.set_aside() == [2, 4]
+  outline.set_parked(:topic(0), true)
+  expect outline.set_aside() == [0, 2, 3, 4, 5]
+  outline.set_parked(:topic(0), false)
+  expect outline.set_aside() == [2, 4]
+}

@@ -26,7 +26,10 @@ fn outline_panel(edit app: App, proposed: RequestId?) {
 
 fn topic_row(app: App, topic: TopicId) {
   title = Run { text: app.meeting.outline.topics[topic].title, style: strong }
-  spread([title], Run { text: minutes(app.meeting.time_on(topic)), style: strong })
+  spread([parked_tag(app, :topic(topic)), title], Run {
+    text: minutes(app.meeting.time_on(topic)),
+    style: strong,
+  })
 }
 
 fn request_row(app: App, id: RequestId, is_proposed: Bool) {
@@ -35,6 +38,7 @@ fn request_row(app: App, id: RequestId, is_proposed: Bool) {
   status = request_status(app, id, is_proposed)
   runs: List<Run> = [
     Run { text: " {indent}{marker(request.kind)} ", style: muted },
+    parked_tag(app, :request(id)),
     Run { text: app.meeting.name_on(id), style: status.style },
     Run { text: "  {request.note}", style: muted },
   ]
@@ -42,11 +46,16 @@ fn request_row(app: App, id: RequestId, is_proposed: Bool) {
   spread(runs, status)
 }
 
+fn parked_tag(app: App, item: Item) -> Run {
+  Run { text: if app.meeting.outline.is_parked(item) { "[parked] " } else { "" }, style: parked }
+}
+
 fn request_status(app: App, id: RequestId, is_proposed: Bool) -> Run {
   request = app.meeting.requests[id]
   wait = minutes(app.meeting.hand_wait(id))
   match request.state {
     :raised if is_proposed => Run { text: "next {wait}", style: upcoming }
+    :raised if not app.meeting.is_open(id) => Run { text: "parked {wait}", style: parked }
     :raised => Run { text: "waiting {wait}" }
     :lowered => Run { text: "lowered", style: Style { dim: true, strike: true } }
     :called(_) if app.meeting.speaking() == id => Run {

@@ -45,6 +45,8 @@ fn person_cell(meeting: Meeting, person: PersonId, column: Size) {
 
   style = if meeting.is_speaking(person) {
     live
+  } else if is_waiting and not meeting.has_open_hand(person) {
+    parked
   } else if is_waiting and meeting.is_at_limit(person) {
     urgent
   } else {

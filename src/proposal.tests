@@ -112,3 +112,20 @@ test "when several people reach the limit together, they're called in order" {
     meeting.give_floor(expected)
   }
 }
+
+test "a parked hand isn't proposed or passed over, and comes back with all of its wait" {
+  var meeting = forum()
+  meeting.pass_limit = 1
+  waiting = meeting.raise_hand(ann, :point, parks)
+  _ = meeting.hear(bo, 10)
+  meeting.set_parked(parks, true)
+  expect propose(meeting) is none
+
+  _ = meeting.hear(cy, 600)
+  later = meeting.raise_hand(di, :point, buses)
+  expect propose(meeting) == later
+
+  meeting.set_parked(parks, false)
+  expect propose(meeting) == waiting and meeting.people[ann].passes == 1
+  expect meeting.wait_of(ann) == 610 and meeting.hand_wait(waiting) == 610
+}

@@ -15,6 +15,7 @@ const strong = Style { bold: true }
 const live = Style { color: :green, bold: true }
 const upcoming = Style { color: :cyan, bold: true }
 const urgent = Style { color: :red, bold: true }
+const parked = Style { color: :magenta }
 
 const tick = 250ms
 const notice_time = 8s
@@ -50,6 +51,7 @@ fn keys(edit app: App) {
   if ui.is_pressed(:char('s'), help: "stop") { app.end_turn() }
   if ui.is_pressed(:char('h'), help: "hold") { app.toggle_pause() }
   if ui.is_pressed(:char('x'), help: "lower") { app.lower_hand() }
+  if ui.is_pressed(:char('k'), help: "park") { app.toggle_parked() }
   if ui.is_pressed(:char('l'), help: "limit") { app.open(:pass_limit) }
   if ui.is_pressed(:char('q'), help: "quit") { ui.quit() }
 }

@@ -121,3 +121,14 @@ test "the limit has to be a whole number" {
   expect desk.press("l{each("", "-1", "two", "9".repeat(30))}\r").contains("Type a whole number")
   expect desk.app.meeting.pass_limit == 3
 }
+
+test "k parks a thread and brings it back, and its wait goes on" {
+  var desk = Desk.new()
+  _ = desk.press("p1\r{down}r2\r")
+  _ = desk.wait(20s)
+  expect desk.press("k").contains("[parked] Ann")
+  screen = desk.wait(60s)
+  expect screen.contains("parked 1:20") and screen.contains("Every raised hand is parked.")
+  expect desk.press("{down}k").contains("inside a parked thread")
+  expect desk.press("{up}k").contains("next 1:20")
+}
