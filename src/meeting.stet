@@ -2,7 +2,7 @@
 part line
 
 import unicode
-import ./outline { Item, Outline, RequestId, TopicId }
+import ./outline { Item, Outline, Rearrangement, RequestId, TopicId }
 import ./words { Label, Seconds }
 
 pub const default_pass_limit = 3
@@ -126,6 +126,16 @@ pub fn Meeting.set_parked(edit self, item: Item, is_parked: Bool) {
   claim @outline.is_parked(item) == is_parked
 
   @outline.set_parked(item, is_parked)
+}
+
+// Time that's been spoken goes with its thread, to whichever topic that ends up under.
+pub fn Meeting.rearrange(edit self, how: Rearrangement, item: Item, target: Item) -> Item {
+  require @outline.has(item), @outline.has(target)
+
+  // No hand, wait or speaking time is lost.
+  claim identical(self, Meeting { ..old self, outline: @outline })
+
+  @outline.rearrange(how, item, target)
 }
 
 // Ends the current turn, if there is one, and starts timing this request.

@@ -1,8 +1,10 @@
 // The shape of the discussion: its topics, and where each request sits among them. It knows nothing
 // of people or time, so rearranging it can't disturb either.
+part rearranging
+
 import ./words { Label }
 
-// A position in `Outline.topics`.
+// A position in `Outline.topics`. It changes when topics are moved or merged.
 pub type TopicId = Size
 
 // A position in `Outline.places`. Requests are never removed, so an id lasts for the meeting.

@@ -48,3 +48,47 @@ test "parking covers a whole thread, and an inner one stays parked when the oute
   outline.set_parked(:topic(0), false)
   expect outline.set_aside() == [2, 4]
 }
+
+fn sketch_after(how: Rearrangement, item: Item, target: Item) -> Text {
+  var outline = sample()
+  _ = outline.rearrange(how, item, target)
+  outline.sketch()
+}
+
+test "a thread moves whole" {
+  expect sketch_after(:move, :request(0), :request(1)) == "[Buses] 3 [Parks] 1 .0 ..2 ...4 ..5"
+  expect sketch_after(:move, :request(2), :topic(1)) == "[Buses] 0 .5 3 [Parks] 1 2 .4"
+}
+
+test "merged threads share their replies" {
+  expect sketch_after(:merge, :request(0), :request(1)) == "[Buses] 3 [Parks] 1 .0 .2 ..4 .5"
+  expect sketch_after(:merge, :request(2), :request(0)) == "[Buses] 0 .2 .4 .5 3 [Parks] 1"
+}
+
+test "topics are reordered and merged with their threads" {
+  expect sketch_after(:move, :topic(0), :request(1)) == "[Parks] 1 [Buses] 0 .2 ..4 .5 3"
+  expect sketch_after(:move, :topic(1), :topic(0)) == "[Parks] 1 [Buses] 0 .2 ..4 .5 3"
+  expect sketch_after(:merge, :topic(0), :topic(1)) == "[Parks + Buses] 0 .2 ..4 .5 1 3"
+  expect sketch_after(:merge, :topic(1), :topic(0)) == "[Buses + Parks] 0 .2 ..4 .5 1 3"
+}
+
+test "a thread can't go inside itself, or merge with a topic" {
+  var outline = sample()
+  expect outline.rearrange(
+    each(Rearrangement.all),
+    :request(0),
+    :request(each(0, 2, 4)),
+  ) fails IntoItself {}
+  expect outline.rearrange(:merge, :topic(1), :topic(1)) fails IntoItself {}
+  expect outline.rearrange(:merge, :request(0), :topic(1)) fails Mismatched {}
+  expect outline == sample()
+}
+
+test "a parked thread stays parked when it's moved, and joins the other when it's merged" {
+  var outline = sample()
+  outline.set_parked(:request(2), true)
+  _ = outline.rearrange(:move, :request(2), :topic(1))
+  expect outline.set_aside() == [2, 4]
+  _ = outline.rearrange(:merge, :request(2), :request(3))
+  expect outline.set_aside().is_empty()
+}

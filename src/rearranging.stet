@@ -1,0 +1,121 @@
+// Moving and merging threads and topics.
+part of outline
+
+// A thread can't go inside itself.
+pub data IntoItself {}
+
+spec fn Outline.descends(self, id: RequestId, from: RequestId) -> Bool {
+  require id < @places.size
+  decreases @places[id].depth
+
+  id == from or (@places[id].parent is some(parent) and @descends(parent, from))
+}
+
+// Says whether a request is in the thread that begins at `top`.
+fn Outline.is_within(self, id: RequestId, top: RequestId) -> Bool {
+  require id < @places.size
+  claim result == @descends(id, top)
+
+  var at = id
+  while at != top {
+    invariant at < @places.size and @descends(at, top) == @descends(id, top)
+
+    at = @places[at].parent else return false
+  }
+
+  true
+}
+
+// The thread keeps its shape, and stays parked if its own top is.
+pub fn Outline.move_thread(edit self, top: RequestId, under: Item) {
+  require top < @places.size, @has(under)
+  claim @places.size == old @places.size
+
+  if under is :request(target) and @is_within(target, top) { fail IntoItself {} }
+
+  start = @place_under(under)
+  shift = start.depth - @places[top].depth
+  @places = List.filled_by(@places.size, id => {
+    place = @places[id]
+    if not @is_within(id, top) { return place }
+    parent = if id == top { start.parent } else { place.parent }
+    Place { ..place, topic: start.topic, parent, depth: place.depth + shift }
+  })
+}
+
+// The thread's first request and the direct replies to it all go directly under `into`, so that
+// two discussions of one point become one, and no deeper than they were.
+pub fn Outline.merge_threads(edit self, top: RequestId, into: RequestId) {
+  require top < @places.size, into < @places.size
+  claim @places.size == old @places.size
+
+  @move_thread(top, :request(into))
+  @places[top].is_parked = false
+  for id in 0..@places.size {
+    if @places[id].parent == top {
+      @move_thread(id, :request(into)) catch _ { panic("`into` is outside the whole thread") }
+    }
+  }
+}
+
+// The topic ends up at position `to`, and those between shift by one.
+pub fn Outline.move_topic(edit self, from: TopicId, to: TopicId) {
+  require from < @topics.size, to < @topics.size
+  claim @places.size == old @places.size
+
+  @topics.insert(to, @topics.remove(from))
+  @places = @places.map(place => Place { ..place, topic: after_move(place.topic, from, to) })
+}
+
+fn after_move(topic: TopicId, from: TopicId, to: TopicId) -> TopicId {
+  if topic == from { return to }
+  if from < topic <= to { topic - 1 } else if to <= topic < from { topic + 1 } else { topic }
+}
+
+// Returns the merged topic, which has both titles.
+pub fn Outline.merge_topics(edit self, from: TopicId, into: TopicId) -> TopicId {
+  require from < @topics.size, into < @topics.size
+  claim @places.size == old @places.size
+
+  if from == into { fail IntoItself {} }
+
+  @topics[into].title = "{@topics[into].title} + {@topics[from].title}"
+  _ = @topics.remove(from)
+  @places = @places.map(place => Place { ..place, topic: after_merge(place.topic, from, into) })
+  after_merge(into, from, into)
+}
+
+fn after_merge(topic: TopicId, from: TopicId, into: TopicId) -> TopicId {
+  survivor = if topic == from { into } else { topic }
+  if survivor > from { survivor - 1 } else { survivor }
+}
+
+// Topics merge only with topics, and threads with threads.
+pub data Mismatched {}
+
+pub type Rearrangement = move | merge
+
+// Moves or merges one item's thread to another item, and returns where the result is. A topic
+// that's moved to a request takes the position of that request's topic.
+pub fn Outline.rearrange(edit self, how: Rearrangement, item: Item, target: Item) -> Item {
+  require @has(item), @has(target)
+  claim @places.size == old @places.size
+
+  match (how, item, target) {
+    (:move, :request(top), _) => {
+      @move_thread(top, target)
+      item
+    }
+    (:move, :topic(from), _) => {
+      to = @topic_of(target)
+      @move_topic(from, to)
+      :topic(to)
+    }
+    (:merge, :request(top), :request(into)) => {
+      @merge_threads(top, into)
+      target
+    }
+    (:merge, :topic(from), :topic(into)) => :topic(@merge_topics(from, into))
+    (:merge, _, _) => fail Mismatched {}
+  }
+}
