@@ -1,6 +1,6 @@
 // The state of the interface, and what the facilitator can do to it. There are no ports here.
 import ./meeting { Kind, Meeting }
-import ./outline { Item, RequestId }
+import ./outline { IntoItself, Item, Mismatched, Rearrangement, RequestId }
 import ./picker { Choice }
 import ./proposal { propose, wronged_by }
 import ./words { Label, Seconds, minutes, tidy, whole_number }
@@ -10,11 +10,15 @@ pub type Dialog = new_topic | new_hand(Kind, under: Item) | pass_limit | confirm
 // What's been entered in the dialog.
 pub data Form { text: Text = "", note: Text = "", choice: Size = 0 }
 
+// A thread that's been picked up, while the facilitator chooses where it goes.
+pub data Carried { how: Rearrangement, item: Item }
+
 pub data App {
   meeting: Meeting,
   // This is none only while there are no topics.
   selected: Item?,
   people_row: Size = 0,
+  carried: Carried? = none,
   dialog: Dialog? = none,
   form: Form = Form {},
   // What the last key did, or why it did nothing.
@@ -123,13 +127,37 @@ pub fn App.toggle_parked(edit self) {
   @finish("{if is_parked { "Brought back" } else { "Parked" }} {@describe(item)}.")
 }
 
+pub fn App.pick_up(edit self, how: Rearrangement) {
+  item = @selected else return @refuse("There's nothing to {how.name}.")
+  @carried = Carried { how, item }
+  @notice.clear()
+}
+
+// If it can't go on the selected row, it's still carried, so that another can be chosen.
+pub fn App.put_down(edit self, carried: Carried) {
+  target = @selected else panic("there's a selection while there's a topic")
+  (what, destination) = (@describe(carried.item), @describe(target))
+  @selected = @meeting.rearrange(carried.how, carried.item, target) catch e {
+    return @refuse(match e {
+      IntoItself(_) => "It can't go inside itself. Choose another row."
+      Mismatched(_) => "A topic merges with a topic, and a thread with a thread."
+    })
+  }
+
+  @carried = none
+  @finish(match carried.how {
+    :move => "Moved {what} to {destination}."
+    :merge => "Merged {what} into {destination}."
+  })
+}
+
 pub fn App.set_pass_limit(edit self) {
   limit = whole_number(@form.text) else return @refuse("Type a whole number, such as 3.")
   @meeting.pass_limit = limit
   @finish("Set the limit to {limit.with_noun("pass", "passes")}.")
 }
 
-fn App.describe(self, item: Item) -> Text {
+pub fn App.describe(self, item: Item) -> Text {
   match item {
     :topic(topic) => "the topic {@meeting.outline.topics[topic].title}"
     :request(id) => "{@meeting.name_on(id)}'s thread"

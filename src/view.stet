@@ -37,7 +37,7 @@ pub fn show(edit app: App) {
 
   notice_line(edit app)
   keys(edit app)
-  ui.key_help()
+  help_lines(app)
   if app.dialog is some(dialog) { show_dialog(edit app, dialog) }
 }
 
@@ -47,13 +47,30 @@ fn keys(edit app: App) {
   if ui.is_pressed(:char('p'), help: "point") { app.ask_who(:point) }
   if ui.is_pressed(:char('r'), help: "reply") { app.ask_who(:reply) }
   if ui.is_pressed(:char('c'), help: "clarify") { app.ask_who(:clarification) }
-  if ui.is_pressed(:enter, help: "call") { app.call_selected() }
+  if ui.is_pressed(:char('m'), help: "move") { app.pick_up(:move) }
+  if ui.is_pressed(:char('g'), help: "merge") { app.pick_up(:merge) }
+  if app.carried is some(carried) {
+    if ui.is_pressed(:enter) { app.put_down(carried) }
+    if ui.is_pressed(:escape) { app.carried = none }
+  } else if ui.is_pressed(:enter, help: "call") {
+    app.call_selected()
+  }
+
   if ui.is_pressed(:char('s'), help: "stop") { app.end_turn() }
   if ui.is_pressed(:char('h'), help: "hold") { app.toggle_pause() }
   if ui.is_pressed(:char('x'), help: "lower") { app.lower_hand() }
   if ui.is_pressed(:char('k'), help: "park") { app.toggle_parked() }
   if ui.is_pressed(:char('l'), help: "limit") { app.open(:pass_limit) }
   if ui.is_pressed(:char('q'), help: "quit") { ui.quit() }
+}
+
+// Enter does something else while a thread is being carried, so the help has to say so.
+fn help_lines(app: App) {
+  ui.column(height: :fixed(2), () => {
+    carried = app.carried else return ui.key_help()
+    ui.label("Choose where to {carried.how.name} {app.describe(carried.item)}.", style: upcoming)
+    ui.label("↑↓ choose · Enter puts it there · Esc cancels", style: muted)
+  })
 }
 
 fn notice_line(edit app: App) {

@@ -132,3 +132,18 @@ test "k parks a thread and brings it back, and its wait goes on" {
   expect desk.press("{down}k").contains("inside a parked thread")
   expect desk.press("{up}k").contains("next 1:20")
 }
+
+test "m carries a thread to the row where Enter is pressed" {
+  var desk = Desk.new()
+  expect desk.press("p1\r{down}r2\rm").contains("Choose where to move Ann's thread.")
+  expect desk.press("{down}\r").contains("It can't go inside itself.")
+  expect desk.press("{down}\r").contains("Moved Ann's thread to the topic Parks.")
+  expect desk.app.rows() == [:topic(0), :topic(1), :request(0), :request(1)]
+  expect desk.app.meeting.speaking() is none
+}
+
+test "g merges topics, and Esc puts a thread back" {
+  expect screen_after("g{down}\r").contains("│Parks + Buses")
+  expect screen_after("p1\rg{down}\r").contains("A topic merges with a topic")
+  expect screen_after("p1\rg{down}{escape}\r").contains("Gave Ann the floor.")
+}
