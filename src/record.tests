@@ -1,0 +1,69 @@
+import ./samples { ann, bo, buses, cy, di, forum, parks }
+
+test "the record of a short meeting" {
+  var meeting = forum()
+  _ = meeting.add_person("陳怡君")
+  waiting = meeting.raise_hand(cy, :point, parks, "Shade")
+  point = meeting.raise_hand(ann, :point, buses, "Fares")
+  meeting.give_floor(point)
+  meeting.advance(90)
+  withdrawn = meeting.raise_hand(di, :reply, :request(point))
+  meeting.give_floor(meeting.raise_hand(bo, :clarification, :request(withdrawn)))
+  meeting.lower_hand(withdrawn)
+  _ = meeting.raise_hand(ann, :point, buses)
+  meeting.advance(15)
+  meeting.end_turn()
+  meeting.set_parked(parks, true)
+  meeting.advance(20)
+
+  expect meeting.hand_wait(waiting) == 125
+  expect write(meeting) == """
+    # Meeting record
+
+    The meeting ran for 2:05, with 1:45 of speaking. Times are in minutes and seconds.
+
+    - People heard: 2 of 5
+    - Agreed limit on passing someone over: 3
+
+    ## Topics covered
+
+    - **Buses**, 1:45
+      - Ann (point: Fares), 1:30
+        - Di (reply), didn't speak
+          - Bo (clarification), 0:15
+
+    ## Topics not reached
+
+    - Parks (parked)
+
+    ## Still unheard
+
+    - Cy: waited 2:05, passed over 2 times
+    - Di: asked to speak, but no longer has a hand up
+    - 陳怡君: didn't ask to speak
+
+    ## Hands still up
+
+    - Ann (point) on Buses, waited 0:35
+    - Cy (point: Shade) on Parks, waited 2:05, parked
+
+    ## Speaking time
+
+    - Ann: 1:30 in 1 turn
+    - Bo: 0:15 in 1 turn
+
+    """
+}
+
+test "someone who was called but never spoke is still unheard" {
+  var meeting = forum()
+  meeting.give_floor(meeting.raise_hand(ann, :point, buses))
+  meeting.end_turn()
+  expect unheard_people(meeting).has(ann) and write(meeting).contains("covered\n\nNone.\n")
+}
+
+test "a name isn't read as markup" {
+  var meeting = Meeting.new()
+  _ = meeting.add_person("<b>*Eve*")
+  expect write(meeting).contains(`- \<b\>\*Eve\*: didn't ask`)
+}
