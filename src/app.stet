@@ -23,12 +23,23 @@ pub data App {
   form: Form = Form {},
   // What the last key did, or why it did nothing.
   notice: Text = "",
+  save_failure: Text? = none,
   // How much of this run of the program has been added to the meeting's clock.
   counted: Seconds = 0,
 }
 
 pub fn App.new(take meeting: Meeting) -> App {
   App { selected: if meeting.outline.topics.is_empty() { none } else { :topic(0) }, meeting }
+}
+
+// Nobody knows whether the speaker went on while the program was stopped, so the timer is put on
+// hold.
+pub fn App.resume(take saved: Meeting) -> App {
+  var app = App.new(saved)
+  app.meeting.pause()
+  if app.meeting.latest is some(id) { app.selected = :request(id) }
+  app.notice = "Carrying on from the saved meeting."
+  app
 }
 
 // A lowered hand stays in sight until the selection leaves it.

@@ -1,46 +1,83 @@
-// who-speaks-next
+// who-speaks-next FOLDER
 //
-// Shows a screen on the terminal until the user quits.
+// Runs a meeting on the terminal, and saves it in FOLDER as it goes.
 import cli
+import error
 import io
 import screen_io { ScreenIo }
 import terminal
 import extra/term_ui as ui
 import ./app { App }
 import ./meeting { Meeting }
+import ./record
+import ./storage
 import ./view
 
-// Keeps a facilitator's outline of raised hands.
-data Options is cli.Cli {}
+// Keeps a facilitator's outline of raised hands, and proposes who speaks next. The meeting and its
+// record are saved in FOLDER. If FOLDER already has a meeting, that one carries on.
+data Options { folder: cli.File }
+
+Options is cli.Cli { folder as "FOLDER" }
 
 // How long the program has to finish after a signal such as SIGTERM.
 const time_to_stop = 5s
 
+const save_interval = 1s
+
+// Esc and a quick second key are two commands here, and never Alt.
+const screen_options = ui.Options { uses_alt: false }
+
+// The room won't wait for a full disk, so the meeting goes on after a failure, and the save is
+// tried again. The clock is part of the meeting, so there's always something new to save.
+fn autosave(folder: Path, edit app: App) {
+  if ui.every("save", save_interval) {
+    app.save_failure = none
+    storage.save(folder, app.meeting) catch e { app.save_failure = "{e}" }
+  }
+}
+
 // Takes over the terminal, runs the view until it ends, and then puts the terminal back.
-fn run_on_screen(edit app: App) -> ui.Ending {
+fn run_on_screen(folder: Path, edit app: App) -> ui.Ending {
   (ending, received) = terminal.full_screen(time_to_stop, screen => with ScreenIo = screen.io() {
-    ui.run(
-      edit app,
-      ui.Options { uses_alt: false },
-      (edit draft, edit provider) => with ui.View = edit provider { view.show(edit draft) },
-    )
-  })
+    ui.run(edit app, screen_options, (edit draft, edit provider) => with ui.View = edit provider {
+      view.show(edit draft)
+      autosave(folder, edit draft)
+    })
+  }) catch e {
+    fail error.other("can't use the terminal: {e}")
+  }
 
   // If a signal stopped the program, it exits by that signal once main has returned.
   if received is some(signal) { Signals.exit_with_signal(signal) }
   ending
 }
 
-fn main() -> u8 {
-  _ = cli.read<Options>("who-speaks-next") catch e { return cli.report(e) }
-  var app = App.new(Meeting.new())
-  ending = run_on_screen(edit app) catch e {
-    return io.report(1, "who-speaks-next: can't use the terminal: {e}")
+fn run(options: Options) -> ui.Ending {
+  folder = options.folder.path()
+  _lock = storage.claim_folder(folder)
+  var app = if storage.load(folder) is some(saved) {
+    App.resume(saved)
+  } else {
+    App.new(Meeting.new())
   }
 
-  // Save the user's work however it ended, but act on what they chose only after a quit.
+  ending = run_on_screen(folder, edit app)
+
+  storage.save(folder, app.meeting) catch e {
+    Console.print(record.write(app.meeting))
+    fail error.other("can't save the meeting, so its record is printed above: {e}")
+  }
+
+  record_path: Path = "{folder}/record.md"
+  Console.print("The record is in {record_path.display()}")
+  ending
+}
+
+fn main() -> u8 {
+  options = cli.read<Options>("who-speaks-next") catch e { return cli.report(e) }
+  ending = run(options) catch e { return io.report(1, "who-speaks-next: {e}") }
   match ending {
     :quit => 0
-    :interrupted => 130  // as a shell reports Ctrl-C
+    :interrupted => 130  // This is how a shell reports Ctrl-C.
   }
 }

@@ -1,38 +1,137 @@
-// These tests run the real main on a fake terminal. Time is simulated, so waiting takes no time.
-import sockets { FakeSignals }
-import system { FakeEnv, FakeLog, FakeStdin, FakeStdout }
-import unix { FakeTerminal }
-
-with Env = FakeEnv.new(),
-  Log = FakeLog.new(),
-  Signals = FakeSignals.new(),
-  Stdin = FakeStdin { input: [], stays_open: true },
-  Stdout, Console = FakeStdout.new(),
-  Terminal = FakeTerminal.new()
-
-test "q quits, and the terminal is put back" {
-  // If the q were lost, the program would rightly keep running.
-  run_as_written()
-  Stdin.after(1s, "tBuses\r")
-  Stdin.after(2s, "q")
-  expect main() == 0 and Terminal.mode is :normal
-  expect Stdout.out.contains("Buses")
+// These tests run the real main on a simulated machine, where waiting takes no time.
+import json
+import tasks
+import extra/tui
+import server/scenarios {
+  HostProcess, becomes_true, power_loss, read_file, run_command, set_disk_fault, start_command,
+  write_file,
 }
 
-test "Ctrl-C isn't a success" {
-  run_as_written()
-  Stdin.after(1s, "\x03")
-  expect main() == 130
+fn on_machine(scene: fn()) { scenarios.run(main, autostart: false, scene) }
+
+fn screen(process: HostProcess) -> Text {
+  var pane = tui.Pane.new(80, 24, 0)
+  _ = pane.push(process.terminal_output().bytes)
+  pane.frame(0).text()
 }
 
-test "the terminal is put back after SIGTERM" {
-  run_as_written()  // If the signal were lost, the program would rightly keep running.
-  Signals.after(1s, :term)
-  _ = main()
-  expect Terminal.mode is :normal and Signals.exit_signal == :term
+// Types the keys, and expects the screen to show the text a moment later.
+fn press(process: HostProcess, keys: Str, expected: Str) {
+  process.type_text(keys)
+  _ = tasks.sleep(100ms)
+  expect screen(process).contains(expected)
 }
 
-test "it says so if there's no terminal" {
-  Terminal.attached = false
-  expect main() == 1 and Log.lines.any(line => line.contains("can't use the terminal"))
+fn open(arguments: Str = "forum") -> HostProcess {
+  process = start_command(arguments, has_terminal: true)
+  press(process, "", "Outline")
+  process
+}
+
+// Starts a meeting in which Ann has spoken for a little over ten seconds, and Bo is waiting.
+fn meeting_under_way() -> HostProcess {
+  process = open()
+  press(process, "tBuses\rpAnn\rpBo\r ", "Gave Ann the floor.")
+  _ = tasks.sleep(10300ms)
+  process
+}
+
+fn saved_meeting() -> Meeting {
+  json.decode_saved<Meeting>(read_file("forum/meeting.json") else "")
+}
+
+fn saved_record() -> Text { read_file("forum/record.md") else panic("there's no record") }
+
+test "however the program is told to stop, it saves the last key" with scenarios {
+  on_machine(() => {
+    process = meeting_under_way()
+    press(process, "pCy\r", "Added Cy's point.")
+    (keys, exit_code) = each(("q", 0), ("\x03", 130), ("", 143))
+    if keys.is_empty() { process.signal(:term) } else { process.type_text(keys) }
+    expect process.wait_for_exit(5s) == exit_code
+    expect process.terminal_output().contains("\x1b[?1049l")  // The shell's screen is back.
+    expect saved_record().contains("- **Buses**, 0:10\n  - Ann (point), 0:10\n")
+    expect saved_record().contains("- Bo: waited 0:10") and saved_record().contains("- Cy: waited")
+  })
+}
+
+test "after a kill or a power cut, the meeting carries on with the timer on hold" with scenarios {
+  on_machine(() => {
+    process = meeting_under_way()
+    if each(false, true) { power_loss() } else { process.signal(:kill) }
+    _ = tasks.sleep(20m)
+
+    resumed = open()
+    press(resumed, "", "on hold at 0:10")
+    press(resumed, "", "unheard · waited 0:10")
+    press(resumed, " ", "Gave Bo the floor.")
+  })
+}
+
+test "a second copy can't open the same meeting" with scenarios {
+  on_machine(() => {
+    first = meeting_under_way()
+    second = start_command("forum", has_terminal: true)
+    expect second.wait_for_exit(5s) == 1 and second.terminal_output().contains("already open")
+    press(first, " ", "Gave Bo the floor.")
+  })
+}
+
+test "the meeting goes on while the disk is full, and is saved once there's room" with scenarios {
+  on_machine(() => {
+    process = open()
+    set_disk_fault(:full)
+    press(process, "tBuses\r", "Added the topic")
+    expect becomes_true(2s, () => screen(process).contains("Not saved"))
+    set_disk_fault(:ok)
+    expect becomes_true(2s, () => not screen(process).contains("Not saved"))
+    expect saved_meeting().outline.topics.size == 1
+  })
+}
+
+test "a record that can't be saved is printed at the end" with scenarios {
+  on_machine(() => {
+    process = meeting_under_way()
+    set_disk_fault(:full)
+    process.type_text("q")
+    expect process.wait_for_exit(5s) == 1
+    expect process.terminal_output().contains("- Bo: waited 0:10")
+  })
+}
+
+test "a file that breaks the meeting's rules is refused and left alone" with scenarios {
+  on_machine(() => {
+    process = meeting_under_way()
+    process.type_text("q")
+    expect process.wait_for_exit(5s) == 0
+
+    (good, bad) = each(
+      (`"spoken":10`, `"spoken":9`),
+      (`"person":1`, `"person":2`),
+      (`"topic":0`, `"topic":1`),
+      (`"depth":0`, `"parent":0,"depth":1`),
+      (`"latest":0`, `"latest":1`),
+      (`"people"`, "shopping list"),
+    )
+    damaged = json.encode(saved_meeting()).replace(good, bad)
+    write_file("forum/meeting.json", damaged)
+    result = run_command("forum")
+    expect result.exit_code == 1 and result.stderr.contains("doesn't hold a valid meeting")
+    expect read_file("forum/meeting.json") == damaged
+  })
+}
+
+test "someone else's record.md isn't replaced" with scenarios {
+  on_machine(() => {
+    write_file("forum/record.md", "Last year")
+    expect run_command("forum").stderr.contains("choose another") and saved_record() == "Last year"
+  })
+}
+
+test "it says so if there's no terminal, or no folder" with scenarios {
+  on_machine(() => {
+    result = run_command("forum")
+    expect result.exit_code == 1 and result.stderr.contains("can't use the terminal")
+    expect run_command("").exit_code == 2
+  })
 }

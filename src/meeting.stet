@@ -1,6 +1,7 @@
 // The meeting: who is there, what they've asked for, and where the time has gone.
 part line
 
+import json { Json }
 import unicode
 import ./outline { Item, Outline, Rearrangement, RequestId, TopicId }
 import ./words { Label, Seconds }
@@ -73,6 +74,9 @@ pub type Meeting {
   claim every request in @requests {
     if request.state is :called(at) { request.raised_at <= at }
   }
+
+// Reading a file tests all of those claims, so an edited one can't break them.
+pub Meeting is Json { is_saved = true }
 
 pub data NameTaken {}
 

@@ -2,6 +2,7 @@
 // of people or time, so rearranging it can't disturb either.
 part rearranging
 
+import json { Json }
 import ./words { Label }
 
 // A position in `Outline.topics`. It changes when topics are moved or merged.
@@ -33,6 +34,8 @@ pub type Outline { pub readonly topics: List<Topic> = [], pub readonly places: L
       place.depth == 0
     }
   }
+
+pub Outline is Json
 
 pub fn Outline.new() -> Outline { Outline {} }
 
