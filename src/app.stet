@@ -1,4 +1,5 @@
 // The state of the interface, and what the facilitator can do to it. There are no ports here.
+import ./history { History }
 import ./meeting { Kind, Meeting }
 import ./outline { IntoItself, Item, Mismatched, Rearrangement, RequestId }
 import ./picker { Choice }
@@ -15,6 +16,7 @@ pub data Carried { how: Rearrangement, item: Item }
 
 pub data App {
   meeting: Meeting,
+  history: History,
   // This is none only while there are no topics.
   selected: Item?,
   people_row: Size = 0,
@@ -29,17 +31,19 @@ pub data App {
 }
 
 pub fn App.new(take meeting: Meeting) -> App {
-  App { selected: if meeting.outline.topics.is_empty() { none } else { :topic(0) }, meeting }
+  App { selected: home_row(meeting), history: History.new(meeting), meeting }
+}
+
+fn home_row(meeting: Meeting) -> Item? {
+  if meeting.latest is some(id) { return :request(id) }
+  if meeting.outline.topics.is_empty() { none } else { :topic(0) }
 }
 
 // Nobody knows whether the speaker went on while the program was stopped, so the timer is put on
 // hold.
 pub fn App.resume(take saved: Meeting) -> App {
-  var app = App.new(saved)
-  app.meeting.pause()
-  if app.meeting.latest is some(id) { app.selected = :request(id) }
-  app.notice = "Carrying on from the saved meeting."
-  app
+  saved.pause()
+  App { ..App.new(saved), notice: "Carrying on from the saved meeting." }
 }
 
 // A lowered hand stays in sight until the selection leaves it.
@@ -168,6 +172,23 @@ pub fn App.set_pass_limit(edit self) {
   @finish("Set the limit to {limit.with_noun("pass", "passes")}.")
 }
 
+pub fn App.undo(edit self) {
+  action = @history.undo(edit @meeting) else return @refuse("There's nothing to undo.")
+  @after_restoring("Undone: {action}")
+}
+
+pub fn App.redo(edit self) {
+  action = @history.redo(edit @meeting) else return @refuse("There's nothing to redo.")
+  @after_restoring("Redone: {action}")
+}
+
+// The rows that were selected or picked up may no longer exist.
+fn App.after_restoring(edit self, notice: Str) {
+  if not (@selected is some(item) and @meeting.outline.has(item)) { @selected = home_row(@meeting) }
+  @carried = none
+  @notice = notice
+}
+
 pub fn App.describe(self, item: Item) -> Text {
   match item {
     :topic(topic) => "the topic {@meeting.outline.topics[topic].title}"
@@ -179,7 +200,10 @@ fn App.selected_hand(self) -> RequestId? {
   if @selected is some(:request(id)) and @meeting.is_raised(id) { id } else { none }
 }
 
+// Every change to the meeting, apart from time passing, has to end with this, for undo to know of
+// it.
 fn App.finish(edit self, notice: Str) {
+  @history.add(@meeting, notice)
   @dialog = none
   @notice = notice
 }

@@ -61,6 +61,8 @@ fn keys(edit app: App) {
   if ui.is_pressed(:char('x'), help: "lower") { app.lower_hand() }
   if ui.is_pressed(:char('k'), help: "park") { app.toggle_parked() }
   if ui.is_pressed(:char('l'), help: "limit") { app.open(:pass_limit) }
+  if ui.is_pressed(:char('u'), help: "undo") { app.undo() }
+  if ui.is_pressed(:char('U')) { app.redo() }
   if ui.is_pressed(:char('q'), help: "quit") { ui.quit() }
 }
 

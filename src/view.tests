@@ -147,3 +147,11 @@ test "g merges topics, and Esc puts a thread back" {
   expect screen_after("p1\rg{down}\r").contains("A topic merges with a topic")
   expect screen_after("p1\rg{down}{escape}\r").contains("Gave Ann the floor.")
 }
+
+test "u undoes a step at a time, and U redoes it" {
+  var desk = Desk.new(Meeting.new())
+  expect desk.press("tBuses\rpEve\r{down}mu").contains("Undone: Added Eve's point.")
+  expect desk.app.meeting.people.is_empty() and desk.app.carried is none
+  expect desk.press("uu").contains("nothing to undo") and desk.app.selected is none
+  expect desk.press("UU").contains("• Eve")
+}
