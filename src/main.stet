@@ -1,4 +1,4 @@
-// who-speaks-next FOLDER
+// who-speaks-next FOLDER [--people FILE] [--max-passes N]
 //
 // Runs a meeting on the terminal, and saves it in FOLDER as it goes.
 import cli
@@ -8,16 +8,21 @@ import screen_io { ScreenIo }
 import terminal
 import extra/term_ui as ui
 import ./app { App }
-import ./meeting { Meeting }
+import ./meeting { Meeting, default_pass_limit }
 import ./record
+import ./roster
 import ./storage
 import ./view
 
 // Keeps a facilitator's outline of raised hands, and proposes who speaks next. The meeting and its
 // record are saved in FOLDER. If FOLDER already has a meeting, that one carries on.
-data Options { folder: cli.File }
+data Options {
+  folder: cli.File,
+  people: cli.File?,  // who is in the room at a new meeting, with a name on each line
+  max_passes: Size?,  // how many times a new meeting may pass someone over (default: 3)
+}
 
-Options is cli.Cli { folder as "FOLDER" }
+Options is cli.Cli { folder as "FOLDER", people as "--people FILE" }
 
 // How long the program has to finish after a signal such as SIGTERM.
 const time_to_stop = 5s
@@ -52,15 +57,31 @@ fn run_on_screen(folder: Path, edit app: App) -> ui.Ending {
   ending
 }
 
+// The options only set up a new meeting, so that repeating the command after a crash doesn't bring
+// back a name or a limit that has since been corrected.
+fn open_meeting(options: Options) -> App {
+  if storage.load(options.folder.path()) is some(saved) {
+    var app = App.resume(saved)
+    if options.people is not none or options.max_passes is not none {
+      app.notice.add(" It keeps its own people and limit.")
+    }
+
+    return app
+  }
+
+  var meeting = Meeting.new()
+  meeting.pass_limit = options.max_passes else default_pass_limit
+  if options.people is some(file) {
+    roster.add_people(edit meeting, storage.read_roster(file.path()))
+  }
+
+  App.new(meeting)
+}
+
 fn run(options: Options) -> ui.Ending {
   folder = options.folder.path()
   _lock = storage.claim_folder(folder)
-  var app = if storage.load(folder) is some(saved) {
-    App.resume(saved)
-  } else {
-    App.new(Meeting.new())
-  }
-
+  var app = open_meeting(options)
   ending = run_on_screen(folder, edit app)
 
   storage.save(folder, app.meeting) catch e {

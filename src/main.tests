@@ -135,3 +135,27 @@ test "it says so if there's no terminal, or no folder" with scenarios {
     expect run_command("").exit_code == 2
   })
 }
+
+test "the options set up a new meeting, and leave a saved one as it is" with scenarios {
+  on_machine(() => {
+    write_file("people.txt", "陳怡君\n林志明\n")
+    first = open("forum --people people.txt --max-passes 5")
+    press(first, "tBuses\rp2\r", "0/5")
+    first.type_text("l2\rq")
+    expect first.wait_for_exit(5s) == 0 and saved_record().contains("- 陳怡君: didn't ask to speak")
+
+    second = open("forum --people people.txt --max-passes 5")
+    press(second, "", "It keeps its own people and limit.")
+    press(second, "", "0/2")
+  })
+}
+
+test "a bad roster or limit starts no meeting" with scenarios {
+  on_machine(() => {
+    write_file("people.txt", "陳怡君\n林志明\n陳怡君\n")
+    expect run_command("forum --people people.txt").stderr.contains("line 3 of --people repeats")
+    expect run_command("forum --people missing.txt").stderr.contains("no such file")
+    expect run_command("forum --max-passes -1").exit_code == 2
+    expect read_file("forum/meeting.json") is none
+  })
+}

@@ -28,6 +28,8 @@ pub fn load(folder: Path) -> Meeting? {
   }
 }
 
+pub fn read_roster(file: Path) -> Text { io.read_text(file) }
+
 // The meeting goes first, since the record can be made again from it.
 pub fn save(folder: Path, meeting: Meeting) {
   io.save("{folder}/meeting.json", json.encode(meeting))
