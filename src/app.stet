@@ -1,12 +1,23 @@
 // The state of the interface, and what the facilitator can do to it. There are no ports here.
 import ./history { History }
-import ./meeting { Kind, Meeting }
-import ./outline { IntoItself, Item, Mismatched, Rearrangement, RequestId }
+import ./meeting { Kind, Meeting, PersonId }
+import ./outline { IntoItself, Item, Mismatched, Rearrangement, RequestId, TopicId }
 import ./picker { Choice }
 import ./proposal { propose, wronged_by }
 import ./words { Label, Seconds, minutes, tidy, whole_number }
 
-pub type Dialog = new_topic | new_hand(Kind, under: Item) | pass_limit | confirm_floor(RequestId)
+const name_taken = "Someone already has that name. Add something to tell the two apart."
+
+pub type Dialog =
+  | new_topic
+  | new_person
+  | new_hand(Kind, under: Item)
+  | retitle(TopicId)
+  | note(RequestId)
+  | rename(PersonId)
+  | pass_limit
+  | confirm_floor(RequestId)
+  | help
 
 // What's been entered in the dialog.
 pub data Form { text: Text = "", note: Text = "", choice: Size = 0 }
@@ -19,6 +30,7 @@ pub data App {
   history: History,
   // This is none only while there are no topics.
   selected: Item?,
+  hides_finished: Bool = false,
   people_row: Size = 0,
   carried: Carried? = none,
   dialog: Dialog? = none,
@@ -46,9 +58,15 @@ pub fn App.resume(take saved: Meeting) -> App {
   App { ..App.new(saved), notice: "Carrying on from the saved meeting." }
 }
 
-// A lowered hand stays in sight until the selection leaves it.
+// A request that would be hidden stays in sight until the selection leaves it.
 pub fn App.rows(self) -> List<Item> {
-  @meeting.outline.rows(id => @selected == :request(id) or @meeting.requests[id].state != :lowered)
+  @meeting.outline.rows(
+    id => @selected == :request(id) or match @meeting.requests[id].state {
+      :raised => true
+      :lowered => false
+      :called(_) => not @hides_finished or @meeting.speaking() == id
+    }
+  )
 }
 
 // `elapsed` is the time since the program started. A late call loses nothing, since it catches up.
@@ -57,15 +75,48 @@ pub fn App.tick(edit self, elapsed: Duration) {
   @counted = elapsed.seconds()
 }
 
-pub fn App.open(edit self, dialog: Dialog) {
+pub fn App.open(edit self, dialog: Dialog, text: Str = "") {
   @dialog = dialog
-  @form = Form {}
+  @form = Form { text }
 }
 
 pub fn App.add_topic(edit self) {
-  title = Label.of(tidy(@form.text)) else return
+  title = @typed_label() else return
   @selected = :topic(@meeting.add_topic(title))
   @finish("Added the topic {title}.")
+}
+
+pub fn App.add_person(edit self) {
+  name = @typed_label() else return
+  person = @meeting.add_person(name) catch _ { return @refuse(name_taken) }
+  @finish("Added {name} as number {person + 1}.")
+}
+
+pub fn App.rename(edit self, person: PersonId) {
+  name = @typed_label() else return
+  @meeting.rename(person, name) catch _ { return @refuse(name_taken) }
+  @finish("Renamed number {person + 1} to {name}.")
+}
+
+fn App.typed_label(self) -> Label? { Label.of(tidy(@form.text)) }
+
+pub fn App.edit_selected(edit self) {
+  match @selected {
+    some(:topic(topic)) => @open(:retitle(topic), @meeting.outline.topics[topic].title)
+    some(:request(id)) => @open(:note(id), @meeting.requests[id].note)
+    none => @refuse("There's nothing to edit.")
+  }
+}
+
+pub fn App.retitle(edit self, topic: TopicId) {
+  title = @typed_label() else return
+  @meeting.retitle(topic, title)
+  @finish("Renamed the topic to {title}.")
+}
+
+pub fn App.set_note(edit self, id: RequestId) {
+  @meeting.set_note(id, tidy(@form.text))
+  @finish("Changed {@meeting.name_on(id)}'s note.")
 }
 
 // A point starts a thread in the selected topic. The other kinds go under the selected row.

@@ -5,6 +5,11 @@ fn show_dialog(edit app: App, dialog: Dialog) {
   match dialog {
     :new_topic => if text_dialog(edit app, "New topic") { app.add_topic() }
     :new_hand(kind, under) => hand_dialog(edit app, kind, under)
+    :new_person => if text_dialog(edit app, "New person") { app.add_person() }
+    :retitle(topic) => if text_dialog(edit app, "Title") { app.retitle(topic) }
+    :note(id) => if text_dialog(edit app, "Note") { app.set_note(id) }
+    :rename(person) => if text_dialog(edit app, "Name") { app.rename(person) }
+    :help => help_dialog(edit app)
     :pass_limit => {
       title = "Most times to pass someone over (now {app.meeting.pass_limit})"
       if text_dialog(edit app, title) { app.set_pass_limit() }
@@ -78,6 +83,38 @@ fn floor_dialog(edit app: App, id: RequestId) {
     ui.text("That goes past the agreed limit for {names.join(", ")}.")
     if ui.is_pressed(:char('y')) { app.give_floor(id) }
     dialog_footer(edit app, "y gives the floor")
+  })
+}
+
+const all_keys: List<(Text, Text)> = [
+  ("Space", "Give the floor to whoever is proposed"),
+  ("Enter", "Give the floor to the selected hand"),
+  ("s  h", "End the turn · hold or restart its timer"),
+  ("t  a", "Add a topic · add a person"),
+  ("p", "Add a point in the selected topic"),
+  ("r  c", "Add a reply · a clarification, under the selected row"),
+  ("x", "Lower the selected hand"),
+  ("m  g", "Move · merge the selected thread or topic"),
+  ("k", "Park the selected thread or topic, or bring it back"),
+  ("e", "Edit the selected title, note or name"),
+  ("f", "Hide or show finished turns"),
+  ("l", "Set how many times someone may be passed over"),
+  ("u  U", "Undo · redo"),
+  ("↑↓ Tab", "Select a row · switch between outline and people"),
+  ("q", "Save and quit"),
+]
+
+fn help_dialog(edit app: App) {
+  ui.dialog("help", "Keys", width: :fixed(68), () => {
+    for (key, meaning) in all_keys {
+      ui.row(() => {
+        ui.label(key, style: strong, width: :fixed(8))
+        ui.label(meaning)
+      })
+    }
+
+    ui.label("Esc closes", style: muted)
+    if ui.is_pressed(:escape) or ui.is_pressed(:char('?')) { app.dialog = none }
   })
 }
 

@@ -97,7 +97,16 @@ pub fn Meeting.add_person(edit self, name: Label) -> PersonId {
   @people.size - 1
 }
 
+pub fn Meeting.rename(edit self, person: PersonId, name: Label) {
+  if @find_person(name) is some(holder) and holder != person { fail NameTaken {} }
+  @people[person].name = name
+}
+
 pub fn Meeting.add_topic(edit self, title: Label) -> TopicId { @outline.add_topic(title) }
+
+pub fn Meeting.retitle(edit self, topic: TopicId, title: Label) { @outline.retitle(topic, title) }
+
+pub fn Meeting.set_note(edit self, id: RequestId, note: Str) { @requests[id].note = note }
 
 pub fn Meeting.raise_hand(
   edit self,

@@ -44,6 +44,8 @@ pub fn Outline.add_topic(edit self, title: Label) -> TopicId {
   @topics.size - 1
 }
 
+pub fn Outline.retitle(edit self, topic: TopicId, title: Label) { @topics[topic].title = title }
+
 pub fn Outline.add_request(edit self, under: Item) -> RequestId {
   require @has(under)
 

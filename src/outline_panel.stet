@@ -11,7 +11,8 @@ table marker(kind: Kind) -> Str {
 }
 
 fn outline_panel(edit app: App, proposed: RequestId?) {
-  ui.panel("Outline", width: :fill, height: :fill, () => {
+  title = if app.hides_finished { "Outline, without finished turns" } else { "Outline" }
+  ui.panel(title, width: :fill, height: :fill, () => {
     item = app.selected else return ui.text("Press t to add the first topic.", style: muted)
     rows = app.rows()
     current = rows.find(item) else panic("the selected item is always listed")

@@ -20,6 +20,10 @@ fn people_panel(edit app: App) {
       app.people_row,
       (row, column) => person_cell(app.meeting, people[row], column),
     )
+
+    if people.get(app.people_row) is some(person) and ui.is_pressed(:char('e')) {
+      app.open(:rename(person), app.meeting.people[person].name)
+    }
   })
 }
 

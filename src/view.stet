@@ -41,14 +41,9 @@ pub fn show(edit app: App) {
   if app.dialog is some(dialog) { show_dialog(edit app, dialog) }
 }
 
+// The keys that have `help` fill two lines at 80 columns. The dialog for ? lists them all.
 fn keys(edit app: App) {
   if ui.is_pressed(:char(' '), help: "next") { app.call_proposed() }
-  if ui.is_pressed(:char('t'), help: "topic") { app.open(:new_topic) }
-  if ui.is_pressed(:char('p'), help: "point") { app.ask_who(:point) }
-  if ui.is_pressed(:char('r'), help: "reply") { app.ask_who(:reply) }
-  if ui.is_pressed(:char('c'), help: "clarify") { app.ask_who(:clarification) }
-  if ui.is_pressed(:char('m'), help: "move") { app.pick_up(:move) }
-  if ui.is_pressed(:char('g'), help: "merge") { app.pick_up(:merge) }
   if app.carried is some(carried) {
     if ui.is_pressed(:enter) { app.put_down(carried) }
     if ui.is_pressed(:escape) { app.carried = none }
@@ -56,13 +51,26 @@ fn keys(edit app: App) {
     app.call_selected()
   }
 
-  if ui.is_pressed(:char('s'), help: "stop") { app.end_turn() }
+  if ui.is_pressed(:char('s'), help: "end turn") { app.end_turn() }
   if ui.is_pressed(:char('h'), help: "hold") { app.toggle_pause() }
+
+  if ui.is_pressed(:char('t'), help: "topic") { app.open(:new_topic) }
+  if ui.is_pressed(:char('p'), help: "point") { app.ask_who(:point) }
+  if ui.is_pressed(:char('r'), help: "reply") { app.ask_who(:reply) }
+  if ui.is_pressed(:char('c'), help: "clarify") { app.ask_who(:clarification) }
   if ui.is_pressed(:char('x'), help: "lower") { app.lower_hand() }
+  if ui.is_pressed(:char('a')) { app.open(:new_person) }
+  if ui.is_pressed(:char('e')) { app.edit_selected() }
+
+  if ui.is_pressed(:char('m'), help: "move") { app.pick_up(:move) }
+  if ui.is_pressed(:char('g'), help: "merge") { app.pick_up(:merge) }
   if ui.is_pressed(:char('k'), help: "park") { app.toggle_parked() }
-  if ui.is_pressed(:char('l'), help: "limit") { app.open(:pass_limit) }
+  if ui.is_pressed(:char('f')) { app.hides_finished = not app.hides_finished }
+
+  if ui.is_pressed(:char('l')) { app.open(:pass_limit) }
   if ui.is_pressed(:char('u'), help: "undo") { app.undo() }
   if ui.is_pressed(:char('U')) { app.redo() }
+  if ui.is_pressed(:char('?'), help: "all keys") { app.open(:help) }
   if ui.is_pressed(:char('q'), help: "quit") { ui.quit() }
 }
 

@@ -155,3 +155,47 @@ test "u undoes a step at a time, and U redoes it" {
   expect desk.press("uu").contains("nothing to undo") and desk.app.selected is none
   expect desk.press("UU").contains("• Eve")
 }
+
+test "e corrects a title, a note or a name" {
+  expect screen_after("e lanes\r").contains("│Buses lanes")
+  expect screen_after("p1\r{down}eFares\r").contains("• Ann  Fares")
+  expect screen_after("p1\r\tea\r").contains("• Anna")
+  expect screen_after("\te\x15bo\r").contains("Someone already has that name.")
+  expect screen_after("\te\x15ANN\r").contains("Renamed number 1 to ANN.")
+}
+
+test "a adds someone who has no hand up" {
+  expect screen_after("a林志明\r").contains("5 of 5 unheard")
+  expect screen_after("aann\r").contains("Someone already has that name.")
+}
+
+test "f hides finished turns, apart from those with a hand up under them" {
+  screen = screen_after("p1\rp2\rp3\r  r4\r{down}{down}\rf")
+  expect not screen.contains("• Ann") and screen.contains("• Bo") and screen.contains("• Cy")
+}
+
+test "? lists the keys" {
+  expect screen_after("?").contains("Undo · redo")
+  expect not screen_after("?{escape}").contains("Undo · redo")
+}
+
+test "no keys or clicks upset the screen" (choices: List<u8>) {
+  set_time_limit(120s)
+  var desk = Desk.new()
+  _ = desk.press("p1\r r2\rc3\r{down}{down}{down}p4\r")
+  for choice in choices.first_items(60) {
+    events = desk.session.active_events()
+    desk.session.send_event(events[choice % events.size])
+    if desk.app.dialog is not none and choice % 2 == 0 { _ = desk.press("2\r") }
+    _ = desk.wait(1s)
+    expect desk.app.selected is some(item) and desk.app.rows().has(item)
+  }
+}
+
+test "a screen of any size can be drawn" (columns: u8, rows: u8) {
+  var desk = Desk.new()
+  desk.session.resize((Int(columns), Int(rows)))
+  _ = desk.press("p陳怡君\r r2\r")
+  _ = desk.press("r")
+  _ = desk.press("{escape}?")
+}
