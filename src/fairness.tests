@@ -1,0 +1,297 @@
+// Runs whole meetings beside a plain model, which is written from the rules and shares no code with
+// the program. It keeps a queue of people, and a receipt for each second.
+import json
+import random
+import ./meeting { Kind, Meeting }
+import ./outline { Item }
+import ./proposal { propose }
+import ./record
+
+// `parent` is -1 for a hand that's directly under its topic. Only such a hand's `topic` counts.
+data Hand {
+  person: Int,
+  parent: Int,
+  topic: Int,
+  is_up: Bool = true,
+  is_parked: Bool = false,
+  waited: Int = 0,
+}
+
+data Waiter { person: Int, waited: Int = 0, overtaken: Int = 0 }
+
+// A topic has a number for life, and `agenda` puts the numbers in order.
+data Model {
+  agenda: List<Int> = [0, 1, 2],
+  parked_topics: Set<Int> = Set(),
+  hands: List<Hand> = [],
+  queue: List<Waiter> = [],
+  floor: Int? = none,
+  is_paused: Bool = false,
+  receipts: List<Int> = [],
+}
+
+// Lists the hand, what it answers, what that answers, and so on.
+fn Model.chain(self, hand: Int) -> List<Int> {
+  var chain: List<Int> = [hand]
+  if @hands[hand].parent >= 0 { chain += @chain(@hands[hand].parent) }
+  chain
+}
+
+fn Model.topic_of(self, hand: Int) -> Int {
+  if @hands[hand].parent >= 0 { @topic_of(@hands[hand].parent) } else { @hands[hand].topic }
+}
+
+fn Model.is_open(self, hand: Int) -> Bool {
+  @hands[hand].is_up
+    and not @parked_topics.has(@topic_of(hand))
+    and not @chain(hand).any(above => @hands[above].is_parked)
+}
+
+fn Model.open_hands(self) -> List<Int> {
+  List.filled_by(@hands.size, hand => hand).filter(hand => @is_open(hand))
+}
+
+// Everyone with a hand up is in the queue, apart from the speaker.
+fn Model.update_queue(edit self) {
+  speaker = if @floor is some(hand) { @hands[hand].person } else { -1 }
+  wanting = @hands.filter(hand => hand.is_up and hand.person != speaker).map(hand => hand.person)
+  @queue.retain(waiter => wanting.has(waiter.person))
+  for person in wanting {
+    if not @queue.any(waiter => waiter.person == person) { @queue.push(Waiter { person }) }
+  }
+}
+
+fn Model.end_turn(edit self) {
+  @floor = none
+  @update_queue()
+}
+
+// Returns the highest count of anyone whom this call overtook.
+fn Model.call(edit self, hand: Int) -> Int {
+  @end_turn()
+  available = @open_hands().map(open => @hands[open].person)
+  speaker = @hands[hand].person
+  var worst = 0
+  for edit waiter in @queue {
+    if waiter.person == speaker { break }
+    if available.has(waiter.person) {
+      waiter.overtaken += 1
+      worst = max(worst, waiter.overtaken)
+    }
+  }
+
+  @hands[hand].is_up = false
+  (@floor, @is_paused) = (hand, false)
+  worst
+}
+
+fn Model.tick(edit self) {
+  for edit hand in @hands { hand.waited += 1 }
+  for edit waiter in @queue { waiter.waited += 1 }
+  if @floor is some(hand) and not @is_paused { @receipts.push(hand) }
+}
+
+fn Model.attach(edit self, hand: Int, under: Item) {
+  match under {
+    :topic(position) => @hands[hand] = Hand { ..@hands[hand], parent: -1, topic: @agenda[position] }
+    :request(parent) => @hands[hand].parent = parent
+  }
+}
+
+// These two return false if it can't be done.
+fn Model.move(edit self, item: Item, target: Item) -> Bool {
+  match item {
+    :request(hand) => {
+      if target is :request(other) and @chain(other).has(hand) { return false }
+      @attach(hand, target)
+    }
+    :topic(from) => {
+      to: Int = match target {
+        :topic(position) => position
+        :request(hand) => @agenda.find(@topic_of(hand)) else panic("it's on the agenda")
+      }
+
+      @agenda.insert(to, @agenda.remove(from))
+    }
+  }
+
+  true
+}
+
+fn Model.merge(edit self, item: Item, target: Item) -> Bool {
+  if item is :topic(from) and target is :topic(into) and from != into {
+    for edit hand in @hands {
+      if hand.topic == @agenda[from] { hand.topic = @agenda[into] }
+    }
+
+    _ = @agenda.remove(from)
+    return true
+  }
+
+  (:request(top), :request(other)) = (item, target) else return false
+  if not @move(item, target) { return false }
+  @hands[top].is_parked = false
+  for edit hand in @hands {
+    if hand.parent == top { hand.parent = other }
+  }
+
+  true
+}
+
+// Each number picks a person, a row or an amount.
+type Step =
+  | raise(u8, Kind, u8)
+  | lower(u8)
+  | follow_proposal
+  | overrule(u8)
+  | end_turn
+  | hold(Bool)
+  | wait(u8)
+  | park(u8, Bool)
+  | move(u8, u8)
+  | merge(u8, u8)
+  | agree(u8)
+  | restart
+
+type Pair { real: Meeting, model: Model = Model {} }
+
+fn Pair.new(people: Int) -> Pair {
+  var real = Meeting.new()
+  for number in 0..people { _ = real.add_person("P{number}.") }
+  for title in ["A", "B", "C"] { _ = real.add_topic(title) }
+  Pair { real }
+}
+
+fn Pair.row(self, pick: u8) -> Item {
+  topics = @model.agenda.size
+  at = Int(pick) % (topics + @model.hands.size)
+  if at < topics { :topic(at) } else { :request(at - topics) }
+}
+
+fn Pair.hand_up(self, pick: u8) -> Int? {
+  up = List.filled_by(@model.hands.size, hand => hand).filter(hand => @model.hands[hand].is_up)
+  if up.is_empty() { none } else { up[Int(pick) % up.size] }
+}
+
+fn Pair.rearranges(edit self, how: outline.Rearrangement, item: Item, target: Item) -> Bool {
+  _ = @real.rearrange(how, item, target) catch _ { return false }
+  true
+}
+
+fn Pair.apply(edit self, step: Step) {
+  match step {
+    :raise(who, kind, pick) => {
+      (person, under) = (Int(who) % @real.people.size, @row(pick))
+      @model.hands.push(Hand { person, parent: -1, topic: 0 })
+      @model.attach(@real.raise_hand(person, kind, under), under)
+    }
+    :lower(pick) => if @hand_up(pick) is some(hand) {
+      @real.lower_hand(hand)
+      @model.hands[hand].is_up = false
+    }
+    :follow_proposal => if propose(@real) is some(hand) {
+      @real.give_floor(hand)
+      expect @model.call(hand) <= @real.pass_limit
+    }
+    :overrule(pick) => if @hand_up(pick) is some(hand) {
+      @real.give_floor(hand)
+      _ = @model.call(hand)
+    }
+    :end_turn => {
+      @real.end_turn()
+      @model.end_turn()
+    }
+    :hold(is_paused) => {
+      if is_paused { @real.pause() } else { @real.resume() }
+      @model.is_paused = is_paused
+    }
+    :wait(seconds) => {
+      @real.advance(seconds)
+      for _ in 0..seconds { @model.tick() }
+    }
+    :park(pick, is_parked) => {
+      @real.set_parked(@row(pick), is_parked)
+      match @row(pick) {
+        :request(hand) => @model.hands[hand].is_parked = is_parked
+        :topic(at) if is_parked => _ = @model.parked_topics.add(@model.agenda[at])
+        :topic(at) => _ = @model.parked_topics.swap_remove(@model.agenda[at])
+      }
+    }
+    :move(a, b) => expect @rearranges(:move, @row(a), @row(b)) == @model.move(@row(a), @row(b))
+    :merge(a, b) => expect @rearranges(:merge, @row(a), @row(b)) == @model.merge(@row(a), @row(b))
+    :agree(limit) => @real.pass_limit = limit % 4
+    :restart => @real = json.decode_saved<Meeting>(json.encode(@real))
+  }
+
+  @model.update_queue()
+}
+
+fn Pair.expect_agreement(self) {
+  (real, model) = (@real, @model)
+  for id, hand in model.hands {
+    expect real.is_open(id) == model.is_open(id) and real.hand_wait(id) == hand.waited
+    expect real.outline.places[id].depth == model.chain(id).size - 1
+  }
+
+  for waiter in model.queue {
+    expect real.wait_of(waiter.person) == waiter.waited
+    expect real.people[waiter.person].passes == waiter.overtaken
+  }
+
+  open = model.open_hands()
+  expect if propose(real) is some(id) { open.has(id) } else { open.is_empty() }
+  expect real.outline.rows(_ => true).size == model.agenda.size + model.hands.size
+}
+
+fn Pair.expect_true_record(self) {
+  (real, model) = (@real, @model)
+  for position, topic in model.agenda {
+    expect real.time_on(position) == model.receipts.count(hand => model.topic_of(hand) == topic)
+  }
+
+  (_, some(rest)) =
+    record.write(real).cut_text("## Still unheard") else panic("it has that section")
+  (unheard, _) = rest.cut_text("##")
+  for person in 0..real.people.size {
+    seconds = model.receipts.count(hand => model.hands[hand].person == person)
+    expect real.time_used(person) == seconds and unheard.contains("- P{person}.:") == (seconds == 0)
+  }
+}
+
+test "any short meeting agrees with the model" (steps: List<Step>) {
+  var pair = Pair.new(people: 4)
+  for step in steps {
+    pair.apply(step)
+    pair.expect_agreement()
+  }
+
+  pair.expect_true_record()
+}
+
+// Generated steps seldom build a long line, so this draws them in a real meeting's proportions.
+test "a long forum of thirty agrees with the model" {
+  set_time_limit(120s)
+  var rng = random.new(each(1, 2, 3)), pair = Pair.new(people: 30)
+  pair.real.pass_limit = each(1, 3)
+  for _ in 0..500 {
+    (a, b) = (u8(rng.below(256)), u8(rng.below(256)))
+    pair.apply(match rng.below(100) {
+      0..=34 => :raise(a, Kind.all[rng.below(3)], b)
+      35..=59 => :follow_proposal
+      60..=79 => :wait(a)
+      80..=87 => :park(a, b < 64)
+      88..=91 => :move(a, b)
+      92..=94 => :merge(a, b)
+      95..=96 => :lower(a)
+      97 => :end_turn
+      else => :restart
+    })
+
+    pair.expect_agreement()
+
+    // Nobody overrules the program here, so nobody's count ever goes past the limit.
+    expect pair.model.queue.all(waiter => waiter.overtaken <= pair.real.pass_limit)
+  }
+
+  pair.expect_true_record()
+}
