@@ -219,7 +219,7 @@ pub fn App.put_down(edit self, carried: Carried) {
 
 pub fn App.set_pass_limit(edit self) {
   limit = whole_number(@form.text) else return @refuse("Type a whole number, such as 3.")
-  @meeting.pass_limit = limit
+  @meeting.set_pass_limit(limit)
   @finish("Set the limit to {limit.with_noun("pass", "passes")}.")
 }
 

@@ -219,7 +219,7 @@ fn Pair.apply(edit self, step: Step) {
     }
     :move(a, b) => expect @rearranges(:move, @row(a), @row(b)) == @model.move(@row(a), @row(b))
     :merge(a, b) => expect @rearranges(:merge, @row(a), @row(b)) == @model.merge(@row(a), @row(b))
-    :agree(limit) => @real.pass_limit = limit % 4
+    :agree(limit) => @real.set_pass_limit(limit % 4)
     :restart => @real = json.decode_saved<Meeting>(json.encode(@real))
   }
 
@@ -272,7 +272,7 @@ test "any short meeting agrees with the model" (steps: List<Step>) {
 test "a long forum of thirty agrees with the model" {
   set_time_limit(120s)
   var rng = random.new(each(1, 2, 3)), pair = Pair.new(people: 30)
-  pair.real.pass_limit = each(1, 3)
+  pair.real.set_pass_limit(each(1, 3))
   for _ in 0..500 {
     (a, b) = (u8(rng.below(256)), u8(rng.below(256)))
     pair.apply(match rng.below(100) {

@@ -22,7 +22,7 @@ test "the oldest steps are forgotten, and a new action ends redo" {
   var meeting = forum()
   var history = History.new(meeting)
   for limit in 1..=150 {
-    meeting.pass_limit = limit
+    meeting.set_pass_limit(limit)
     history.add(meeting, "set the limit")
   }
 

@@ -70,7 +70,7 @@ fn open_meeting(options: Options) -> App {
   }
 
   var meeting = Meeting.new()
-  meeting.pass_limit = options.max_passes else default_pass_limit
+  meeting.set_pass_limit(options.max_passes else default_pass_limit)
   if options.people is some(file) {
     roster.add_people(edit meeting, storage.read_roster(file.path()))
   }

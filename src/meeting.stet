@@ -1,5 +1,5 @@
 // The meeting: who is there, what they've asked for, and where the time has gone.
-part line
+part line, accounts
 
 import json { Json }
 import unicode
@@ -51,7 +51,7 @@ pub type Meeting {
   // The request that has the floor, or that had it last.
   pub readonly latest: RequestId? = none,
   // How many times it's agreed that someone may be passed over.
-  pub pass_limit: Size = default_pass_limit,
+  pub readonly pass_limit: Size = default_pass_limit,
   last_ticket: Size = 0,
 }
   // Every request has one speaker, and one place in the outline.
@@ -65,6 +65,29 @@ pub type Meeting {
   // The timer never runs for nobody.
   claim @timer is :stopped or @latest is not none
   claim if @latest is some(id) { id < @requests.size and @requests[id].state is :called(_) }
+
+  // Nothing takes back a second, or changes who asked or when.
+  claim every method {
+    @clock >= old @clock
+      and @requests.size >= old @requests.size
+      and every id, before in old @requests {
+        @requests[id].person == before.person
+          and @requests[id].raised_at == before.raised_at
+          and @requests[id].spoken >= before.spoken
+      }
+  }
+
+  // Whatever happens meanwhile, someone who is waiting keeps their wait, their ticket and the
+  // count of their passes. `join_line` is private, and its callers have to prove this.
+  claim every method except [join_line] {
+    @people.size >= old @people.size and every person, before in old @people {
+      if (old self).has_hand_up(person) and not (old self).is_speaking(person) {
+        @people[person].waiting_since == before.waiting_since
+          and @people[person].ticket == before.ticket
+          and (@people[person].passes >= before.passes or @is_speaking(person))
+      }
+    }
+  }
 
   claim @timed <= @clock
   claim every person in @people {
@@ -81,6 +104,8 @@ pub Meeting is Json { is_saved = true }
 pub data NameTaken {}
 
 pub fn Meeting.new() -> Meeting { Meeting {} }
+
+pub fn Meeting.set_pass_limit(edit self, limit: Size) { @pass_limit = limit }
 
 pub fn Meeting.everyone(self) -> List<PersonId> {
   List.filled_by(@people.size, person => Size(person))
@@ -119,6 +144,11 @@ pub fn Meeting.raise_hand(
 
   // A further hand doesn't cost anyone their place.
   claim if (old self).has_hand_up(person) { @people == old @people }
+
+  // A first hand joins the line behind everyone who's in it.
+  claim if not (old self).has_hand_up(person) {
+    every other in old @people { other.ticket < @people[person].ticket }
+  }
 
   if not @has_hand_up(person) { @join_line(person) }
   @requests.push(Request { person, kind, note, raised_at: @clock })
@@ -213,22 +243,6 @@ pub fn Meeting.advance(edit self, seconds: Seconds) {
 // Returns the request that has the floor.
 pub fn Meeting.speaking(self) -> RequestId? {
   if @timer is :stopped { none } else { @latest }
-}
-
-pub fn Meeting.time_used(self, person: PersonId) -> Int {
-  @requests.sum(request => if request.person == person { request.spoken } else { 0 })
-}
-
-// Someone who was called but never spoke, as when they'd stepped out, hasn't been heard.
-pub fn Meeting.is_heard(self, person: PersonId) -> Bool { @time_used(person) > 0 }
-
-pub fn Meeting.time_on(self, topic: TopicId) -> Int {
-  var total = 0
-  for id, request in @requests {
-    if @outline.places[id].topic == topic { total += request.spoken }
-  }
-
-  total
 }
 
 // How long this hand has been up.

@@ -68,10 +68,26 @@ pub fn Outline.is_parked(self, item: Item) -> Bool {
   }
 }
 
+pub spec fn Outline.is_under_parking(self, id: RequestId) -> Bool {
+  require id < @places.size
+  decreases @places[id].depth
+
+  place = @places[id]
+  place.is_parked or match place.parent {
+    some(parent) => @is_under_parking(parent)
+    none => @topics[place.topic].is_parked
+  }
+}
+
 // Says whether the request is anywhere in a parked thread or topic.
 pub fn Outline.is_set_aside(self, id: RequestId) -> Bool {
+  require id < @places.size
+  claim result == @is_under_parking(id)
+
   var at = id
   while not @places[at].is_parked {
+    invariant at < @places.size and @is_under_parking(at) == @is_under_parking(id)
+
     at = @places[at].parent else return @topics[@places[at].topic].is_parked
   }
 

@@ -52,7 +52,7 @@ test "a clarification comes before a reply, and a reply before a new point" {
 
 test "a digression gives way to the main line as it deepens" {
   var meeting = forum()
-  meeting.pass_limit = 99
+  meeting.set_pass_limit(99)
   var latest = meeting.hear(ann, 1)
   main_line = meeting.raise_hand(bo, :point, buses)
   meeting.advance(1)
@@ -86,7 +86,7 @@ test "a reply waits for what it answers" {
 
 test "however long someone has talked, they're passed over only as often as agreed" {
   var meeting = forum()
-  meeting.pass_limit = each(0..4)
+  meeting.set_pass_limit(each(0..4))
   _ = meeting.hear(ann, 3600)
   meeting.end_turn()
   talker = meeting.raise_hand(ann, :point, buses)
@@ -102,7 +102,7 @@ test "however long someone has talked, they're passed over only as often as agre
 
 test "when several people reach the limit together, they're called in order" {
   var meeting = forum()
-  meeting.pass_limit = 1
+  meeting.set_pass_limit(1)
   _ = meeting.hear(ann, 900)
   _ = meeting.hear(bo, 300)
   meeting.end_turn()
@@ -115,7 +115,7 @@ test "when several people reach the limit together, they're called in order" {
 
 test "a parked hand isn't proposed or passed over, and comes back with all of its wait" {
   var meeting = forum()
-  meeting.pass_limit = 1
+  meeting.set_pass_limit(1)
   waiting = meeting.raise_hand(ann, :point, parks)
   _ = meeting.hear(bo, 10)
   meeting.set_parked(parks, true)

@@ -28,6 +28,11 @@ pub fn write(meeting: Meeting) -> Text {
 }
 
 pub fn unheard_people(meeting: Meeting) -> List<PersonId> {
+  // It has everyone who hasn't had a timed second, and nobody who has.
+  claim every person in 0..meeting.people.size {
+    result.has(person) == (meeting.time_used(person) == 0)
+  }
+
   meeting.everyone().filter(person => not meeting.is_heard(person))
 }
 
