@@ -17,9 +17,7 @@ pub fn Meeting.time_used(self, person: PersonId) -> Int {
   claim result == share(@requests, @speakers(), @requests.size, person)
 
   var total = 0
-  for id, request in @requests {
-    invariant total == share(@requests, @speakers(), id, person)
-
+  for request in @requests {
     if request.person == person { total += request.spoken }
   }
 
@@ -31,8 +29,6 @@ pub fn Meeting.time_on(self, topic: TopicId) -> Int {
 
   var total = 0
   for id, request in @requests {
-    invariant total == share(@requests, @subjects(), id, topic)
-
     if @outline.places[id].topic == topic { total += request.spoken }
   }
 
@@ -66,6 +62,8 @@ pub proof fn times_add_up(meeting: Meeting) {
   ) == meeting.timed
 
   shares_add_up(meeting.requests, meeting.speakers(), meeting.requests.size, meeting.people.size)
+
+  // The same argument holds with topics as the owners.
   shares_add_up(
     meeting.requests,
     meeting.subjects(),

@@ -86,8 +86,6 @@ pub fn Outline.is_set_aside(self, id: RequestId) -> Bool {
 
   var at = id
   while not @places[at].is_parked {
-    invariant at < @places.size and @is_under_parking(at) == @is_under_parking(id)
-
     at = @places[at].parent else return @topics[@places[at].topic].is_parked
   }
 

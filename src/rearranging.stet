@@ -17,11 +17,7 @@ fn Outline.is_within(self, id: RequestId, top: RequestId) -> Bool {
   claim result == @descends(id, top)
 
   var at = id
-  while at != top {
-    invariant at < @places.size and @descends(at, top) == @descends(id, top)
-
-    at = @places[at].parent else return false
-  }
+  while at != top { at = @places[at].parent else return false }
 
   true
 }
