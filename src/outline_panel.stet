@@ -13,15 +13,17 @@ table marker(kind: Kind) -> Str {
 fn outline_panel(edit app: App, proposed: RequestId?) {
   title = if app.hides_finished { "Outline, without finished turns" } else { "Outline" }
   ui.panel(title, width: :fill, height: :fill, () => {
-    item = app.selected else return ui.text("Press t to add the first topic.", style: muted)
+    if app.selected is none { ui.text("Press t to add the first topic.", style: muted) }
+
+    // The list is drawn even when it's empty, so that it starts with the focus.
     rows = app.rows()
-    current = rows.find(item) else panic("the selected item is always listed")
+    current = rows.find_where(item => item == app.selected) else 0
     chosen = ui.list("outline", rows.size, current, row => match rows[row] {
       :topic(topic) => topic_row(app, topic)
       :request(id) => request_row(app, id, is_proposed: id == proposed)
     })
 
-    app.selected = rows[chosen]
+    app.selected = rows.get(chosen)
   })
 }
 

@@ -5,7 +5,7 @@ import extra/term_ui as ui
 import extra/tui { Run, Style }
 import ./app { App, Dialog }
 import ./meeting { Kind, Meeting, PersonId }
-import ./outline { Item, RequestId, TopicId }
+import ./outline { Item, Rearrangement, RequestId, TopicId }
 import ./picker { Choice }
 import ./proposal { merits, propose, wronged_by }
 import ./words { minutes }
@@ -62,8 +62,8 @@ fn keys(edit app: App) {
   if ui.is_pressed(:char('a')) { app.open(:new_person) }
   if ui.is_pressed(:char('e')) { app.edit_selected() }
 
-  if ui.is_pressed(:char('m'), help: "move") { app.pick_up(:move) }
-  if ui.is_pressed(:char('g'), help: "merge") { app.pick_up(:merge) }
+  if ui.is_pressed(:char('m'), help: "move") { pick_up(edit app, :move) }
+  if ui.is_pressed(:char('g'), help: "merge") { pick_up(edit app, :merge) }
   if ui.is_pressed(:char('k'), help: "park") { app.toggle_parked() }
   if ui.is_pressed(:char('f')) { app.hides_finished = not app.hides_finished }
 
@@ -72,6 +72,11 @@ fn keys(edit app: App) {
   if ui.is_pressed(:char('U')) { app.redo() }
   if ui.is_pressed(:char('?'), help: "all keys") { app.open(:help) }
   if ui.is_pressed(:char('q'), help: "quit") { ui.quit() }
+}
+
+fn pick_up(edit app: App, how: Rearrangement) {
+  app.pick_up(how)
+  ui.focus("outline")
 }
 
 // Enter does something else while a thread is being carried, so the help has to say so.

@@ -199,3 +199,12 @@ test "a screen of any size can be drawn" (columns: u8, rows: u8) {
   _ = desk.press("r")
   _ = desk.press("{escape}?")
 }
+
+test "the arrows move in the outline, even if the meeting began with no topics" {
+  var desk = Desk.new(Meeting.new())
+  expect desk.press("tBuses\rpEve\r{down}\r").contains("Gave Eve the floor.")
+}
+
+test "picking a thread up brings the arrows back to the outline" {
+  expect screen_after("\tg{down}\r").contains("│Parks + Buses")
+}
