@@ -135,7 +135,8 @@ pub fn App.raise_hand(edit self, who: Choice, kind: Kind, under: Item) {
   }
 
   id = @meeting.raise_hand(person, kind, under, tidy(@form.note))
-  @finish("Added {@meeting.name_on(id)}'s {kind.name}.")
+  warning = if @meeting.is_open(id) { "" } else { " It's parked, along with what it's under." }
+  @finish("Added {@meeting.name_on(id)}'s {kind.name}.{warning}")
 }
 
 pub fn App.lower_hand(edit self) {

@@ -19,7 +19,7 @@ import ./view
 data Options {
   folder: cli.File,
   people: cli.File?,  // who is in the room at a new meeting, with a name on each line
-  max_passes: Size?,  // how many times a new meeting may pass someone over (default: 3)
+  max_passes: Size?,  // a new meeting's limit on passing someone over, in place of 3
 }
 
 Options is cli.Cli { folder as "FOLDER", people as "--people FILE" }

@@ -208,3 +208,7 @@ test "the arrows move in the outline, even if the meeting began with no topics" 
 test "picking a thread up brings the arrows back to the outline" {
   expect screen_after("\tg{down}\r").contains("│Parks + Buses")
 }
+
+test "adding a hand to a parked topic says that it's parked" {
+  expect screen_after("kp1\r").contains("Added Ann's point. It's parked")
+}
