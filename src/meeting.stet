@@ -77,6 +77,9 @@ pub type Meeting {
       }
   }
 
+  // Only the clock adds a second.
+  claim every method except [advance] { @clock == old @clock and @timed == old @timed }
+
   // Whatever happens meanwhile, someone who is waiting keeps their wait, their ticket and the
   // count of their passes. `join_line` is private, and its callers have to prove this.
   claim every method except [join_line] {
