@@ -17,3 +17,30 @@
 5. While any hand is up outside a parked thread, the program proposes one of those hands.
 6. The record names everyone who hasn't been heard, and nobody who has.
 7. If the program stops, the meeting carries on from where it was saved.
+
+## Other rules that a user would notice
+- Someone with several hands up has one place in line. They go to the back after each turn, and the
+  wait that the score uses starts again. Each hand's own wait, in the outline, carries on.
+- Lowering your last hand takes you out of the line.
+- A tie in the score goes to whoever is earlier in line, and then to their earlier hand.
+- You're heard once you've had a timed second. A topic is covered once it has had one.
+- While the timer is on hold or nobody has the floor, no second is timed, but everyone's wait grows.
+- No time passes while the program is closed. A turn that was under way comes back on hold. A kill
+  or a power cut loses what happened since the last save, which is about a second.
+- Speaking time goes with its thread when that's moved or merged to another topic.
+- Merging a thread puts its first request, and the direct replies to it, directly under the other
+  request. No hand is lowered, even if one person now has two there.
+- Merged topics keep both titles. Moving a topic changes only its position.
+- A thread that's parked itself stays parked when it's moved. Otherwise, what's moved or merged is
+  parked if its new place is. Threads that were parked inside it stay parked.
+- The facilitator can give the floor to a parked hand. Parking doesn't end a turn.
+- Undo gives the meeting that there would be now without that action. The seconds since then go to
+  whoever would have had the floor, or aren't timed if nobody would. It goes back 100 steps, and not
+  past the start of this run.
+- Two people can't have the same name, whatever its case. A roster that repeats one is refused.
+- In the box that asks whose hand it is, digits alone always mean a person's number.
+- `--people` and `--max-passes` only set up a new meeting. A saved one keeps its own, and says so.
+- If a save fails, the meeting goes on under a warning. If the last one fails, the record is printed
+  and the exit code is 1.
+- Only one copy of the program can have a folder open. A folder that has a record.md but no
+  meeting.json is refused, so that the record isn't replaced.
