@@ -36,6 +36,8 @@ pub fn Meeting.is_open(self, id: RequestId) -> Bool {
 
 pub fn Meeting.has_open_hand(self, person: PersonId) -> Bool {
   claim result == any id in 0..@requests.size { @requests[id].person == person and @is_open(id) }
+  claim never panics
+  claim terminates
 
   for id, request in @requests {
     if request.person == person and @is_open(id) { return true }

@@ -83,9 +83,13 @@ pub spec fn Outline.is_under_parking(self, id: RequestId) -> Bool {
 pub fn Outline.is_set_aside(self, id: RequestId) -> Bool {
   require id < @places.size
   claim result == @is_under_parking(id)
+  claim never panics
+  claim terminates
 
   var at = id
   while not @places[at].is_parked {
+    decreases @places[at].depth
+
     at = @places[at].parent else return @topics[@places[at].topic].is_parked
   }
 

@@ -60,6 +60,24 @@ pub fn Merits.score(self) -> Int {
   score
 }
 
+// Giving this request the floor would pass nobody over more often than agreed.
+pub spec fn keeps_the_limit(meeting: Meeting, id: RequestId) -> Bool {
+  require id < meeting.requests.size
+
+  every person in 0..meeting.people.size {
+    if meeting.passes_over(id, person) { meeting.people[person].passes < meeting.pass_limit }
+  }
+}
+
+// A tie goes to whoever is earlier in line, and then to the earlier hand.
+spec fn wins_a_tie(meeting: Meeting, id: RequestId, other: RequestId) -> Bool {
+  require id < meeting.requests.size, other < meeting.requests.size
+
+  place = meeting.place_in_line(meeting.requests[id].person)
+  rival = meeting.place_in_line(meeting.requests[other].person)
+  place < rival or (place == rival and id < other)
+}
+
 pub fn propose(meeting: Meeting) -> RequestId? {
   // There's a proposal whenever there's an open hand, and it's one of them.
   claim if result is some(id) {
@@ -69,9 +87,15 @@ pub fn propose(meeting: Meeting) -> RequestId? {
   }
 
   // It passes over nobody who has reached the limit.
+  claim if result is some(id) { keeps_the_limit(meeting, id) }
+
+  // No other open hand that keeps the limit ranks above it.
   claim if result is some(id) {
-    every person in 0..meeting.people.size {
-      if meeting.passes_over(id, person) { meeting.people[person].passes < meeting.pass_limit }
+    every other in 0..meeting.requests.size {
+      if other != id and meeting.is_open(other) and keeps_the_limit(meeting, other) {
+        (score, rival) = (merits(meeting, id).score(), merits(meeting, other).score())
+        score > rival or (score == rival and wins_a_tie(meeting, id, other))
+      }
     }
   }
 
@@ -87,6 +111,32 @@ pub fn propose(meeting: Meeting) -> RequestId? {
     open
   }
 
+  prove every id in 0..meeting.requests.size {
+    if meeting.is_open(id) and meeting.is_at_limit(meeting.requests[id].person) {
+      due.has(id) and last_place is some(last) and last <= place_of(meeting, id)
+    }
+  }
+
+  prove every id in allowed { meeting.is_open(id) and keeps_the_limit(meeting, id) }
+  prove every id in due {
+    meeting.is_open(id) and meeting.is_at_limit(meeting.requests[id].person)
+  }
+
+  prove every id in due { meeting.has_open_hand(meeting.requests[id].person) }
+  prove every id in 0..meeting.requests.size {
+    every other in due {
+      if keeps_the_limit(meeting, id) { place_of(meeting, id) <= place_of(meeting, other) }
+    }
+  }
+
+  prove every id in 0..meeting.requests.size {
+    if last_place is some(last) and keeps_the_limit(meeting, id) { place_of(meeting, id) <= last }
+  }
+
+  prove every id in 0..meeting.requests.size {
+    if meeting.is_open(id) and keeps_the_limit(meeting, id) { allowed.has(id) }
+  }
+
   allowed.min_by(id => (-merits(meeting, id).score(), place_of(meeting, id), id))
 }
 
@@ -96,6 +146,15 @@ fn place_of(meeting: Meeting, id: RequestId) -> Int {
 
 // Lists those who would be passed over more often than agreed, if this request had the floor.
 pub fn wronged_by(meeting: Meeting, id: RequestId) -> List<PersonId> {
+  require id < meeting.requests.size
+  claim result.is_empty() == keeps_the_limit(meeting, id)
+
+  // That includes anyone who is already past the limit.
+  claim every person in 0..meeting.people.size {
+    result.has(person)
+      == (meeting.passes_over(id, person) and meeting.people[person].passes >= meeting.pass_limit)
+  }
+
   meeting.everyone()
     .filter(person => meeting.is_at_limit(person) and meeting.passes_over(id, person))
 }

@@ -17,6 +17,18 @@ test "a tie goes to whoever asked first" {
   expect propose(meeting) == first
 }
 
+test "a tie goes by place in line, and only then by the earlier hand" {
+  var meeting = forum()
+  first = meeting.raise_hand(ann, :point, buses)
+  _ = meeting.raise_hand(bo, :point, buses)
+  second = meeting.raise_hand(ann, :point, buses)
+  expect propose(meeting) == first
+
+  // Ann keeps her place, though Bo's hand is now the earliest.
+  meeting.lower_hand(first)
+  expect propose(meeting) == second
+}
+
 test "a quiet person comes forward, until the other's wait outweighs the time they've used" {
   var meeting = forum()
   _ = meeting.hear(ann, 60)
@@ -97,6 +109,20 @@ test "however long someone has talked, they're passed over only as often as agre
   }
 
   late = meeting.raise_hand(cy, :point, buses)
+  expect propose(meeting) == talker and wronged_by(meeting, late) == [ann]
+}
+
+test "someone who is past the limit is still protected, however they got there" {
+  var meeting = forum()
+  meeting.set_pass_limit(1)
+  _ = meeting.hear(ann, 3600)
+  meeting.end_turn()
+  talker = meeting.raise_hand(ann, :point, buses)
+  _ = meeting.hear(bo, 1)
+  if each(false, true) { _ = meeting.hear(cy, 1) } else { meeting.set_pass_limit(0) }
+  expect meeting.people[ann].passes == meeting.pass_limit + 1
+
+  late = meeting.raise_hand(di, :point, buses)
   expect propose(meeting) == talker and wronged_by(meeting, late) == [ann]
 }
 
