@@ -1,5 +1,5 @@
 // The meeting: who is there, what they've asked for, and where the time has gone.
-part line, accounts
+part line, queue, accounts
 
 import json { Json }
 import unicode
@@ -89,6 +89,13 @@ pub type Meeting {
           and @people[person].ticket == before.ticket
           and (@people[person].passes >= before.passes or @is_speaking(person))
       }
+    }
+  }
+
+  // Only hands and turns change the line. queue.stet says what each of those does to it.
+  claim every method except [raise_hand, lower_hand, give_floor, end_turn, join_line] {
+    every queue: List<PersonId> {
+      if (old self).stands_in(queue) { @stands_in(queue) }
     }
   }
 
