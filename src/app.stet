@@ -25,24 +25,42 @@ pub data Form { text: Text = "", note: Text = "", choice: Size = 0 }
 // A thread that's been picked up, while the facilitator chooses where it goes.
 pub data Carried { how: Rearrangement, item: Item }
 
-pub data App {
-  meeting: Meeting,
-  history: History,
+// The view can change the meeting only by calling a method, so the claims cover every key.
+pub type App {
+  pub readonly meeting: Meeting,
+  pub readonly history: History,
   // This is none only while there are no topics.
-  selected: Item?,
-  hides_finished: Bool = false,
-  people_row: Size = 0,
-  carried: Carried? = none,
-  dialog: Dialog? = none,
-  form: Form = Form {},
+  pub selected: Item?,
+  pub hides_finished: Bool = false,
+  pub people_row: Size = 0,
+  pub carried: Carried? = none,
+  pub dialog: Dialog? = none,
+  pub form: Form = Form {},
   // What the last key did, or why it did nothing.
-  notice: Text = "",
-  save_failure: Text? = none,
+  pub notice: Text = "",
+  pub save_failure: Text? = none,
   // How much of this run of the program has been added to the meeting's clock.
   counted: Seconds = 0,
 }
+  // An action either changes nothing, or is exactly one step for undo.
+  claim every pub method except [tick, undo, redo] {
+    (identical(@meeting, old @meeting) and identical(@history, old @history))
+      or @history.is_a_step_after(old @history, @meeting)
+  }
+
+  // No action moves the clock, and nor does undoing one.
+  claim every pub method except [tick] {
+    @meeting.clock == old @meeting.clock and @counted == old @counted
+  }
+
+  // So the history never misses a change.
+  claim every pub method {
+    if (old @history).is_up_to_date(old @meeting) { @history.is_up_to_date(@meeting) }
+  }
 
 pub fn App.new(take meeting: Meeting) -> App {
+  claim identical(result.meeting, meeting) and result.history.is_up_to_date(result.meeting)
+
   App { selected: home_row(meeting), history: History.new(meeting), meeting }
 }
 
@@ -54,6 +72,8 @@ fn home_row(meeting: Meeting) -> Item? {
 // Nobody knows whether the speaker went on while the program was stopped, so the timer is put on
 // hold.
 pub fn App.resume(take saved: Meeting) -> App {
+  claim result.history.is_up_to_date(result.meeting)
+
   saved.pause()
   App { ..App.new(saved), notice: "Carrying on from the saved meeting." }
 }
@@ -71,6 +91,12 @@ pub fn App.rows(self) -> List<Item> {
 
 // `elapsed` is the time since the program started. A late call loses nothing, since it catches up.
 pub fn App.tick(edit self, elapsed: Duration) {
+  claim @meeting.is_later_than(old @meeting) and identical(@history, old @history)
+
+  // The clock gains each second of this run just once.
+  claim @counted == elapsed.seconds()
+  claim @meeting.clock - @counted == old @meeting.clock - old @counted
+
   @meeting.advance(elapsed.seconds() - @counted)
   @counted = elapsed.seconds()
 }

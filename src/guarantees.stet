@@ -1,4 +1,5 @@
 // Rules that span several calls. Nothing runs these, and they're here to be proved.
+import ./app { App }
 import ./meeting { Meeting, PersonId }
 import ./outline { Item }
 import ./proposal { propose }
@@ -33,5 +34,27 @@ pub fn parking_keeps_the_wait(before: Meeting, item: Item, time: Seconds) -> Pro
       and every person in 0..before.people.size {
         before.is_speaking(person) or after.wait_of(person) == before.wait_of(person) + time
       }
+  )
+}
+
+// However long after an action it comes, undo gives the meeting that there would be now without
+// that action, and so keeps all that was done before it. Redo gives the one there would be with it.
+pub fn undo_takes_back_one_action(before: App, after: App, elapsed: Duration) -> ProofOnly<Bool> {
+  proved require before.history.is_up_to_date(before.meeting)
+  proved require after.history.is_a_step_after(before.history, after.meeting)
+  proved require after.meeting.clock == before.meeting.clock
+  claim result
+
+  var later = copy after
+  later.tick(elapsed)
+  var undone = copy later
+  undone.undo()
+  var redone = copy undone
+  redone.redo()
+  proof_only(
+    undone.meeting.is_later_than(before.meeting)
+      and undone.meeting.clock == later.meeting.clock
+      and redone.meeting.is_later_than(after.meeting)
+      and redone.meeting.clock == later.meeting.clock
   )
 }

@@ -11,11 +11,32 @@ type Version { meeting: Frozen<Meeting>, action: Text }
 pub type History { versions: List<Version>, current: Size = 0 }
   claim @current < @versions.size
 
+// Nothing but time has changed the meeting since the current version.
+pub spec fn History.is_up_to_date(self, meeting: Meeting) -> Bool {
+  meeting.is_later_than(@versions[@current].meeting.value)
+}
+
+// This is the earlier history with one more step, which led to this meeting. Only a full one
+// forgets its oldest step.
+pub spec fn History.is_a_step_after(self, earlier: History, meeting: Meeting) -> Bool {
+  forgotten = earlier.current + 1 - @current
+  (forgotten == 0 or (forgotten == 1 and @current >= max_steps))
+    and @current == @versions.size - 1
+    and identical(@versions[@current].meeting.value, meeting)
+    and every step in 0..@current {
+      identical(@versions[step], earlier.versions[step + forgotten])
+    }
+}
+
 pub fn History.new(start: Meeting) -> History {
+  claim result.is_up_to_date(start)
+
   History { versions: [Version { meeting: Frozen.of(start), action: "" }] }
 }
 
 pub fn History.add(edit self, meeting: Meeting, action: Str) {
+  claim @is_a_step_after(old self, meeting)
+
   @versions.truncate(@current + 1)
   @versions.push(Version { meeting: Frozen.of(meeting), action })
   if @versions.size > max_steps + 1 { _ = @versions.remove(0) }
@@ -25,6 +46,9 @@ pub fn History.add(edit self, meeting: Meeting, action: Str) {
 // Returns the action that was undone, or none if there isn't one.
 pub fn History.undo(edit self, edit meeting: Meeting) -> Text? {
   claim meeting.clock == old meeting.clock
+  claim @versions == old @versions and @current == max(old @current - 1, 0)
+  claim (result is none) == (@current == old @current)
+  claim if result is none { identical(meeting, old meeting) } else { @is_up_to_date(meeting) }
 
   if @current == 0 { return none }
   @current -= 1
@@ -34,6 +58,9 @@ pub fn History.undo(edit self, edit meeting: Meeting) -> Text? {
 
 pub fn History.redo(edit self, edit meeting: Meeting) -> Text? {
   claim meeting.clock == old meeting.clock
+  claim @versions == old @versions and @current == min(old @current + 1, @versions.size - 1)
+  claim (result is none) == (@current == old @current)
+  claim if result is none { identical(meeting, old meeting) } else { @is_up_to_date(meeting) }
 
   if @current + 1 == @versions.size { return none }
   @current += 1

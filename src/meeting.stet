@@ -187,6 +187,7 @@ pub fn Meeting.rearrange(edit self, how: Rearrangement, item: Item, target: Item
 
   // No hand, wait or speaking time is lost.
   claim identical(self, Meeting { ..old self, outline: @outline })
+  claim if fails { identical(self, old self) }
 
   @outline.rearrange(how, item, target)
 }
@@ -243,11 +244,34 @@ pub fn Meeting.advance(edit self, seconds: Seconds) {
     @requests[id].spoken == before.spoken + if is_timed { seconds } else { 0 }
   }
 
+  // Nothing else changes.
+  claim @is_later_than(old self)
+
   @clock += seconds
   if @timer is :running and @latest is some(id) {
     @requests[id].spoken += seconds
     @timed += seconds
   }
+}
+
+// This is the earlier meeting, after some time in which nobody did anything.
+pub spec fn Meeting.is_later_than(self, earlier: Meeting) -> Bool {
+  seconds = @clock - earlier.clock
+  seconds >= 0
+    and @people == earlier.people
+    and @last_ticket == earlier.last_ticket
+    and @pass_limit == earlier.pass_limit
+    and @outline == earlier.outline
+    and @timer == earlier.timer
+    and @latest == earlier.latest
+    and @timed == earlier.timed + (if @timer is :running { seconds } else { 0 })
+    and @requests.size == earlier.requests.size
+    and every id, before in earlier.requests {
+      request = @requests[id]
+      is_timed = @timer is :running and @latest == id
+      request.spoken == before.spoken + (if is_timed { seconds } else { 0 })
+        and request == Request { ..before, spoken: request.spoken }
+    }
 }
 
 // Returns the request that has the floor.

@@ -156,6 +156,41 @@ test "u undoes a step at a time, and U redoes it" {
   expect desk.press("UU").contains("• Eve")
 }
 
+test "whatever the last action was, u takes back just that, and no waiting time" {
+  var desk = Desk.new()
+  _ = desk.press("p1\r r2\rp3\r{down}")
+  _ = desk.wait(20s)
+  var without = copy desk.app.meeting
+
+  _ = desk.press(
+    each(
+      " ",
+      "\r",
+      "s",
+      "h",
+      "k",
+      "x",
+      "m{down}\r",
+      "g{down}\r",
+      "tTrees\r",
+      "aEve\r",
+      "p4\r",
+      "rEve\r",
+      "eFares\r",
+      "{up}{up}e lanes\r",
+      "\te!\r",
+      "l1\r",
+    )
+  )
+  expect desk.app.meeting != without
+  _ = desk.wait(5s)
+  with_it = copy desk.app.meeting
+
+  without.advance(5)
+  expect desk.press("u").contains("Undone") and desk.app.meeting == without
+  expect desk.press("U").contains("Redone") and desk.app.meeting == with_it
+}
+
 test "e corrects a title, a note or a name" {
   expect screen_after("e lanes\r").contains("│Buses lanes")
   expect screen_after("p1\r{down}eFares\r").contains("• Ann  Fares")
