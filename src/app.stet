@@ -1,9 +1,9 @@
 // The state of the interface, and what the facilitator can do to it. There are no ports here.
 import ./history { History }
-import ./meeting { Kind, Meeting, PersonId }
+import ./meeting { Kind, Meeting, Person, PersonId, Request }
 import ./outline { IntoItself, Item, Mismatched, Rearrangement, RequestId, TopicId }
 import ./picker { Choice }
-import ./proposal { propose, wronged_by }
+import ./proposal { keeps_the_limit, propose, wronged_by }
 import ./words { Label, Seconds, minutes, tidy, whole_number }
 
 const name_taken = "Someone already has that name. Add something to tell the two apart."
@@ -56,6 +56,56 @@ pub type App {
   // So the history never misses a change.
   claim every pub method {
     if (old @history).is_up_to_date(old @meeting) { @history.is_up_to_date(@meeting) }
+  }
+
+  // Nobody's count goes past the limit, or further past it, unless the facilitator confirms that.
+  claim every pub method except [overrule, undo, redo] {
+    every person, before in old @meeting.people {
+      @meeting.people[person].passes <= max(old @meeting.pass_limit, before.passes)
+    }
+  }
+
+  claim every pub method except [set_pass_limit, undo, redo] {
+    @meeting.pass_limit == old @meeting.pass_limit
+  }
+
+  // Only the keys for the floor start, hold or end a turn, so nothing else stops a speaker's time.
+  claim every pub method except [
+    call_proposed,
+    call_selected,
+    overrule,
+    end_turn,
+    toggle_pause,
+    undo,
+    redo,
+  ] {
+    @meeting.timer == old @meeting.timer and @meeting.latest == old @meeting.latest
+  }
+
+  // A hand stays up until it's lowered or called, and its wait never starts again.
+  claim every pub method except [lower_hand, undo, redo] {
+    every id, before in old @meeting.requests {
+      if before.state is :raised {
+        @meeting.requests[id].raised_at == before.raised_at
+          and (@meeting.is_raised(id) or @meeting.speaking() == id)
+      }
+    }
+  }
+
+  // Only a turn changes the place, the wait or the count of someone who has a hand up.
+  claim every pub method except [call_proposed, call_selected, overrule, end_turn, undo, redo] {
+    every person, before in old @meeting.people {
+      after = @meeting.people[person]
+      if (old @meeting).has_hand_up(person) { after == Person { ..before, name: after.name } }
+    }
+  }
+
+  // Nothing is parked, brought back or moved as a side effect.
+  claim every pub method except [toggle_parked, put_down, undo, redo] {
+    (old @meeting.outline.places).is_prefix_of(@meeting.outline.places)
+      and every topic, before in old @meeting.outline.topics {
+        @meeting.outline.topics[topic].is_parked == before.is_parked
+      }
   }
 
 pub fn App.new(take meeting: Meeting) -> App {
@@ -166,36 +216,73 @@ pub fn App.raise_hand(edit self, who: Choice, kind: Kind, under: Item) {
 }
 
 pub fn App.lower_hand(edit self) {
+  // It lowers the selected hand, and no other.
+  claim every id, before in old @meeting.requests {
+    is_lowered = before.state is :raised and old @selected == :request(id)
+    @meeting.requests[id] == if is_lowered { Request { ..before, state: :lowered } } else { before }
+  }
+
   id = @selected_hand() else return @refuse("Select a raised hand to lower.")
   @meeting.lower_hand(id)
   @finish("Lowered {@meeting.name_on(id)}'s hand.")
 }
 
 pub fn App.call_proposed(edit self) {
+  // It calls the proposed hand, whichever row is selected.
+  claim if propose(old @meeting) is some(id) {
+    @meeting.speaking() == id and @meeting.timer is :running
+  } else {
+    identical(@meeting, old @meeting)
+  }
+
   id = propose(@meeting) else return @refuse("There's nobody to propose.")
   @give_floor(id)
 }
 
 // The facilitator may overrule the proposal, but is asked first if that would break the agreement.
 pub fn App.call_selected(edit self) {
+  claim if old @selected is some(:request(id)) and (old @meeting).is_raised(id) {
+    if keeps_the_limit(old @meeting, id) {
+      @meeting.speaking() == id and @meeting.timer is :running
+    } else {
+      @dialog == :confirm_floor(id) and identical(@meeting, old @meeting)
+    }
+  } else {
+    identical(@meeting, old @meeting)
+  }
+
   id = @selected_hand() else return @refuse("Select a raised hand to give it the floor.")
   if wronged_by(@meeting, id).is_empty() { @give_floor(id) } else { @open(:confirm_floor(id)) }
 }
 
+// Answers yes to that question.
+pub fn App.overrule(edit self) {
+  claim old @dialog is some(:confirm_floor(id)) and @meeting.speaking() == id
+
+  some(:confirm_floor(id)) = @dialog else panic("the warning is on the screen")
+  @give_floor(id)
+}
+
 // The selection follows the speaker, so that the next reply goes under them.
-pub fn App.give_floor(edit self, id: RequestId) {
+fn App.give_floor(edit self, id: RequestId) {
   @meeting.give_floor(id)
   @selected = :request(id)
   @finish("Gave {@meeting.name_on(id)} the floor.")
 }
 
 pub fn App.end_turn(edit self) {
+  claim @meeting.speaking() is none
+
   id = @meeting.speaking() else return @refuse("Nobody has the floor.")
   @meeting.end_turn()
   @finish("Ended {@meeting.name_on(id)}'s turn at {minutes(@meeting.requests[id].spoken)}.")
 }
 
 pub fn App.toggle_pause(edit self) {
+  // The speaker keeps the floor.
+  claim @meeting.speaking() == (old @meeting).speaking()
+  claim @meeting.timer is :stopped or @meeting.timer != old @meeting.timer
+
   match @meeting.timer {
     :stopped => @refuse("Nobody has the floor.")
     :running => {

@@ -81,7 +81,7 @@ fn floor_dialog(edit app: App, id: RequestId) {
   names = wronged_by(app.meeting, id).map(person => app.meeting.people[person].name)
   ui.dialog("floor", "Call {app.meeting.name_on(id)} anyway?", () => {
     ui.text("That goes past the agreed limit for {names.join(", ")}.")
-    if ui.is_pressed(:char('y')) { app.give_floor(id) }
+    if ui.is_pressed(:char('y')) { app.overrule() }
     dialog_footer(edit app, "y gives the floor")
   })
 }

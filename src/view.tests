@@ -116,6 +116,40 @@ test "going past the limit has to be confirmed" {
   expect desk.press("\ry").contains("2/1") and desk.app.meeting.speaking() == 2
 }
 
+test "the warning comes again for someone who is already past the limit" {
+  var desk = Desk.new()
+  expect desk.press("l0\rp1\rp2\rp3\r{down}{down}\ry").contains("1/0")
+  expect desk.press("{down}\r").contains("past the agreed limit for Ann.")
+  expect desk.app.meeting.speaking() == 1
+}
+
+test "Space calls the proposal even while another hand is selected" {
+  expect screen_after("l0\rp1\rp2\r{down}{down} ").contains("Gave Ann the floor.")
+}
+
+test "a speaker is still timed after anything but a key for the floor" {
+  var desk = Desk.new()
+  _ = desk.press("p1\r r2\r")
+  _ = desk.press(
+    each(
+      "\te!\r",
+      "eFares\r",
+      "{up}e!\r",
+      "k",
+      "m{down}{down}\r",
+      "{up}g{down}{down}{down}\r",
+      "{down}x",
+      "tTrees\r",
+      "aEve\r",
+      "p1\r",
+      "l1\r",
+      "f",
+    )
+  )
+  _ = desk.wait(10s)
+  expect desk.app.meeting.time_used(0) == 10
+}
+
 test "the limit has to be a whole number" {
   var desk = Desk.new()
   expect desk.press("l{each("", "-1", "two", "9".repeat(30))}\r").contains("Type a whole number")
