@@ -17,6 +17,7 @@ pub fn following_keeps_the_limit(before: Meeting, person: PersonId) -> Bool {
 }
 
 // Parking a thread for a while and bringing it back leaves every wait longer by just that while.
+// Unless it was parked already, the meeting is just as if it had never been parked.
 pub fn parking_keeps_the_wait(before: Meeting, item: Item, time: Seconds) -> ProofOnly<Bool> {
   require before.outline.has(item)
   claim result
@@ -27,6 +28,7 @@ pub fn parking_keeps_the_wait(before: Meeting, item: Item, time: Seconds) -> Pro
   after.set_parked(item, false)
   proof_only(
     after.people == before.people
+      and (before.outline.is_parked(item) or after.is_later_than(before))
       and every id in 0..before.requests.size {
         after.is_raised(id) == before.is_raised(id)
           and after.hand_wait(id) == before.hand_wait(id) + time

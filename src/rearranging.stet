@@ -22,10 +22,35 @@ fn Outline.is_within(self, id: RequestId, top: RequestId) -> Bool {
   true
 }
 
+spec fn Outline.is_directly_under(self, id: RequestId, item: Item) -> Bool {
+  require id < @places.size
+
+  match item {
+    :topic(topic) => @places[id].parent is none and @places[id].topic == topic
+    :request(parent) => @places[id].parent == parent
+  }
+}
+
 // The thread keeps its shape, and stays parked if its own top is.
 pub fn Outline.move_thread(edit self, top: RequestId, under: Item) {
   require top < @places.size, @has(under)
-  claim @places.size == old @places.size
+  claim @places.size == old @places.size and @topics == old @topics
+  claim fails == (under is :request(target) and (old self).descends(target, top))
+
+  // The whole thread goes to the new topic, and its speaking time with it. Nothing else moves.
+  claim if succeeds {
+    every id, before in old @places {
+      if (old self).descends(id, top) {
+        @places[id].topic == (old self).topic_of(under)
+          and @places[id].is_parked == before.is_parked
+      } else {
+        @places[id] == before
+      }
+    }
+  }
+
+  claim if succeeds { @is_directly_under(top, under) } else { @places == old @places }
+  claim every id, before in old @places { id == top or @places[id].parent == before.parent }
 
   if under is :request(target) and @is_within(target, top) { fail IntoItself {} }
 
@@ -43,11 +68,28 @@ pub fn Outline.move_thread(edit self, top: RequestId, under: Item) {
 // two discussions of one point become one, and no deeper than they were.
 pub fn Outline.merge_threads(edit self, top: RequestId, into: RequestId) {
   require top < @places.size, into < @places.size
-  claim @places.size == old @places.size
+  claim @places.size == old @places.size and @topics == old @topics
+  claim if succeeds {
+    every id, before in old @places {
+      @places[id].parent == (if id == top or before.parent == top { into } else { before.parent })
+        and @places[id].is_parked == (before.is_parked and id != top)
+    }
+  }
 
   @move_thread(top, :request(into))
   @places[top].is_parked = false
   for id in 0..@places.size {
+    invariant @places.size == old @places.size and @topics == old @topics
+    invariant every other, before in old @places {
+      @places[other].parent
+          == (if other == top or (other < id and before.parent == top) {
+            into
+          } else {
+            before.parent
+          })
+        and @places[other].is_parked == (before.is_parked and other != top)
+    }
+
     if @places[id].parent == top {
       @move_thread(id, :request(into)) catch _ { panic("`into` is outside the whole thread") }
     }
@@ -57,7 +99,12 @@ pub fn Outline.merge_threads(edit self, top: RequestId, into: RequestId) {
 // The topic ends up at position `to`, and those between shift by one.
 pub fn Outline.move_topic(edit self, from: TopicId, to: TopicId) {
   require from < @topics.size, to < @topics.size
-  claim @places.size == old @places.size
+  claim @places.size == old @places.size and @topics[to] == (old @topics)[from]
+
+  // Every request is still under the topic that it was, so no time goes to another.
+  claim every id, before in old @places {
+    @topics[@places[id].topic] == (old @topics)[before.topic]
+  }
 
   @topics.insert(to, @topics.remove(from))
   @places = @places.map(place => Place { ..place, topic: after_move(place.topic, from, to) })
@@ -71,7 +118,18 @@ fn after_move(topic: TopicId, from: TopicId, to: TopicId) -> TopicId {
 // Returns the merged topic, which has both titles.
 pub fn Outline.merge_topics(edit self, from: TopicId, into: TopicId) -> TopicId {
   require from < @topics.size, into < @topics.size
-  claim @places.size == old @places.size
+  claim @places.size == old @places.size and fails == (from == into)
+
+  // The merged topic gets the requests of those two, and the others keep theirs.
+  claim if succeeds {
+    every id, before in old @places {
+      if before.topic == from or before.topic == into {
+        @places[id].topic == result
+      } else {
+        @places[id].topic != result and @topics[@places[id].topic] == (old @topics)[before.topic]
+      }
+    }
+  }
 
   if from == into { fail IntoItself {} }
 
