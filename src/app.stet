@@ -122,6 +122,7 @@ fn home_row(meeting: Meeting) -> Item? {
 // Nobody knows whether the speaker went on while the program was stopped, so the timer is put on
 // hold.
 pub fn App.resume(take saved: Meeting) -> App {
+  claim result.meeting.is_on_hold_from(old saved)
   claim result.history.is_up_to_date(result.meeting)
 
   saved.pause()

@@ -68,6 +68,27 @@ test "after a kill or a power cut, the meeting carries on with the timer on hold
   })
 }
 
+test "whichever step of a save goes wrong, the meeting can carry on" with scenarios {
+  on_machine(() => {
+    process = meeting_under_way()
+    simulate(() => {
+      process.type_text("pCy\r")
+      _ = tasks.sleep(1s)
+    })
+
+    power_loss()
+    resumed = open()
+    press(resumed, " ", "Gave Bo the floor.")
+    resumed.type_text("q")
+    expect resumed.wait_for_exit(5s) == 0
+
+    // It's the save from before the fault or a later one, and the record agrees with it.
+    meeting = saved_meeting()
+    expect meeting.time_used(0) >= 10 and meeting.time_used(0) == meeting.clock
+    expect meeting.hand_wait(1) == meeting.clock and saved_record() == record.write(meeting)
+  })
+}
+
 test "a second copy can't open the same meeting" with scenarios {
   on_machine(() => {
     first = meeting_under_way()

@@ -230,6 +230,11 @@ pub fn Meeting.pause(edit self) {
   if @timer is :running { @timer = :paused }
 }
 
+// This is that meeting in every way, except that a running timer is on hold.
+pub spec fn Meeting.is_on_hold_from(self, other: Meeting) -> Bool {
+  self == Meeting { ..other, timer: if other.timer is :running { :paused } else { other.timer } }
+}
+
 pub fn Meeting.resume(edit self) {
   if @timer is :paused { @timer = :running }
 }

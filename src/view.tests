@@ -281,3 +281,12 @@ test "picking a thread up brings the arrows back to the outline" {
 test "adding a hand to a parked topic says that it's parked" {
   expect screen_after("kp1\r").contains("Added Ann's point. It's parked")
 }
+
+test "seconds that pass while the program is held up go to whoever had the floor" {
+  var desk = Desk.new()
+  _ = desk.press("p1\rp2\r ")
+  desk.session.advance(60s)
+  _ = desk.press(" ")
+  _ = desk.wait(1s)
+  expect desk.app.meeting.time_used(0) == 60 and desk.app.meeting.time_used(1) == 1
+}
