@@ -39,6 +39,7 @@ pub type App {
   // What the last key did, or why it did nothing.
   pub notice: Text = "",
   pub save_failure: Text? = none,
+  pub no_save_until: MonotonicTime? = none,
   // How much of this run of the program has been added to the meeting's clock.
   counted: Seconds = 0,
 }

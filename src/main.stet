@@ -34,10 +34,18 @@ const screen_options = ui.Options { uses_alt: false }
 
 // The room won't wait for a full disk, so the meeting goes on after a failure, and the save is
 // tried again. The clock is part of the meeting, so there's always something new to save.
+//
+// No key is read during a save, or while another is due. So each is followed by a rest as long as
+// it took, or a slow disk would shut the keys out altogether.
 fn autosave(folder: Path, edit app: App) {
   if ui.every("save", save_interval) {
+    started = Clock.monotonic()
+    if app.no_save_until is some(rested) and started < rested { return }
+
     app.save_failure = none
     storage.save(folder, app.meeting) catch e { app.save_failure = "{e}" }
+    ended = Clock.monotonic()
+    app.no_save_until = ended + (ended - started)
   }
 }
 

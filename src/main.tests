@@ -110,6 +110,22 @@ test "the meeting goes on while the disk is full, and is saved once there's room
   })
 }
 
+// A save has four slow steps, so from 250 ms it takes longer than the time between saves.
+test "a slow disk doesn't shut the keys out, and leave the wrong speaker being timed"
+    with scenarios {
+  on_machine(() => {
+    process = meeting_under_way()
+    set_disk_fault(:slow(each(100ms, 300ms, 1s)))
+    _ = tasks.sleep(5s)
+    process.type_text(" ")
+    _ = tasks.sleep(30s)
+
+    // Ann had spoken for 15 seconds, and the key may have waited for one save, of up to 4.
+    meeting = saved_meeting()
+    expect meeting.speaking() == 1 and 15 <= meeting.time_used(0) <= 19
+  })
+}
+
 test "a record that can't be saved is printed at the end" with scenarios {
   on_machine(() => {
     process = meeting_under_way()
