@@ -4,12 +4,13 @@ import json
 import random
 import ./meeting { Kind, Meeting }
 import ./outline { Item }
-import ./proposal { propose }
+import ./proposal { propose, wronged_by }
 import ./record
 
 // `parent` is -1 for a hand that's directly under its topic. Only such a hand's `topic` counts.
 data Hand {
   person: Int,
+  kind: Kind,
   parent: Int,
   topic: Int,
   is_up: Bool = true,
@@ -21,11 +22,16 @@ data Waiter { person: Int, waited: Int = 0, overtaken: Int = 0 }
 
 // A topic has a number for life, and `agenda` puts the numbers in order.
 data Model {
+  people: Int,
+  limit: Int = 3,
+  clock: Int = 0,
+  titles: List<Text> = ["A", "B", "C"],
   agenda: List<Int> = [0, 1, 2],
   parked_topics: Set<Int> = Set(),
   hands: List<Hand> = [],
   queue: List<Waiter> = [],
   floor: Int? = none,
+  latest: Int? = none,
   is_paused: Bool = false,
   receipts: List<Int> = [],
 }
@@ -81,11 +87,72 @@ fn Model.call(edit self, hand: Int) -> Int {
   }
 
   @hands[hand].is_up = false
-  (@floor, @is_paused) = (hand, false)
+  (@floor, @latest, @is_paused) = (hand, hand, false)
   worst
 }
 
+// The speaker isn't in the queue, and counts as someone who has just joined it.
+fn Model.position(self, person: Int) -> Int {
+  @queue.find_where(waiter => waiter.person == person) else @queue.size
+}
+
+fn Model.waiter(self, person: Int) -> Waiter {
+  @queue.get(@position(person)) else Waiter { person }
+}
+
+// Lists those in the queue who may not be passed over again.
+fn Model.due(self) -> List<Int> {
+  available = @open_hands().map(open => @hands[open].person)
+  @queue
+    .filter(waiter => waiter.overtaken >= @limit and available.has(waiter.person))
+    .map(waiter => waiter.person)
+}
+
+fn Model.wronged(self, hand: Int, due: [Int]) -> List<Int> {
+  due.filter(person => @position(person) < @position(@hands[hand].person)).sorted()
+}
+
+fn Model.seconds_by_person(self) -> List<Int> {
+  var seconds = List.filled(@people, 0)
+  for hand in @receipts { seconds[@hands[hand].person] += 1 }
+  seconds
+}
+
+// This follows README.md's table, a row at a time.
+fn Model.score(self, id: Int, used: Int) -> Int {
+  (hand, chain) = (@hands[id], @chain(id))
+  latest_chain: List<Int> = if @latest is some(latest) { @chain(latest) } else { [] }
+  var score = @waiter(hand.person).waited - 2 * used
+  if used == 0 { score += 120 }
+  if @latest is some(latest) and @topic_of(latest) == @topic_of(id) { score += 180 }
+  if hand.parent == @latest {
+    score += if hand.kind is :clarification { 300 } else { 180 }
+  }
+
+  score -= 60 * (chain.size - 1)
+  if chain.size > 1 and chain.last() == latest_chain.last() {
+    score -= 60 * (latest_chain.size - 1)
+  }
+
+  if hand.parent >= 0 and @hands[hand.parent].is_up { score -= 600 }
+  score
+}
+
+// It goes down the line, and a later hand has to do better than the best so far.
+fn Model.proposal(self) -> Int? {
+  (used, due) = (@seconds_by_person(), @due())
+  var best: Int? = none, best_score = 0
+  for hand in @open_hands().sorted_by(open => @position(@hands[open].person)) {
+    if not @wronged(hand, due).is_empty() { continue }
+    score = @score(hand, used[@hands[hand].person])
+    if best is none or score > best_score { (best, best_score) = (hand, score) }
+  }
+
+  best
+}
+
 fn Model.tick(edit self) {
+  @clock += 1
   for edit hand in @hands { hand.waited += 1 }
   for edit waiter in @queue { waiter.waited += 1 }
   if @floor is some(hand) and not @is_paused { @receipts.push(hand) }
@@ -124,6 +191,7 @@ fn Model.merge(edit self, item: Item, target: Item) -> Bool {
       if hand.topic == @agenda[from] { hand.topic = @agenda[into] }
     }
 
+    @titles[@agenda[into]] += " + {@titles[@agenda[from]]}"
     _ = @agenda.remove(from)
     return true
   }
@@ -136,6 +204,79 @@ fn Model.merge(edit self, item: Item, target: Item) -> Bool {
   }
 
   true
+}
+
+fn time(seconds: Int) -> Text { "{seconds / 60}:{seconds % 60 / 10}{seconds % 10}" }
+
+// Lists the topic's hands from the top of the outline down.
+fn Model.hands_on(self, topic: Int) -> List<Int> {
+  List
+    .filled_by(@hands.size, hand => hand)
+    .filter(hand => @topic_of(hand) == topic)
+    .sorted_by(hand => @chain(hand).reversed())
+}
+
+fn Model.label(self, hand: Int) -> Text { "P{@hands[hand].person}. ({@hands[hand].kind.name})" }
+
+// Returns the record's lines, apart from the blank ones.
+fn Model.record(self) -> List<Text> {
+  var covered = List<Text>(), missed = List<Text>(), still_up = List<Text>()
+  spoken = List.filled_by(@hands.size, hand => @receipts.count(receipt => receipt == hand))
+  for topic in @agenda {
+    hands = @hands_on(topic)
+    total = hands.sum(hand => spoken[hand])
+    title = "{@titles[topic]}{if @parked_topics.has(topic) { " (parked)" } else { "" }}"
+    if total > 0 { covered.push("- **{title}**, {time(total)}") } else { missed.push("- {title}") }
+    for hand in hands {
+      if hands.any(other => spoken[other] > 0 and @chain(other).has(hand)) {
+        length = if spoken[hand] > 0 { time(spoken[hand]) } else { "didn't speak" }
+        covered.push("{"  ".repeat(@chain(hand).size)}- {@label(hand)}, {length}")
+      }
+
+      if @hands[hand].is_up {
+        wait = "waited {time(@hands[hand].waited)}{if @is_open(hand) { "" } else { ", parked" }}"
+        still_up.push("- {@label(hand)} on {@titles[topic]}, {wait}")
+      }
+    }
+  }
+
+  var unheard = List<Text>(), heard = List<Text>()
+  for person, seconds in @seconds_by_person() {
+    own = List.filled_by(@hands.size, hand => hand).filter(hand => @hands[hand].person == person)
+    if seconds > 0 {
+      turns = own.count(hand => spoken[hand] > 0).with_noun("turn", "turns")
+      heard.push("- P{person}.: {time(seconds)} in {turns}")
+    } else if own.any(hand => @hands[hand].is_up) {
+      waiter = @waiter(person)
+      passes = waiter.overtaken.with_noun("time", "times")
+      unheard.push("- P{person}.: waited {time(waiter.waited)}, passed over {passes}")
+    } else if own.is_empty() {
+      unheard.push("- P{person}.: didn't ask to speak")
+    } else {
+      unheard.push("- P{person}.: asked to speak, but no longer has a hand up")
+    }
+  }
+
+  summary: List<Text> = [
+    "# Meeting record",
+    "The meeting ran for {time(@clock)}, with {time(@receipts.size)} of speaking."
+      + " Times are in minutes and seconds.",
+    "- People heard: {heard.size} of {@people}",
+    "- Agreed limit on passing someone over: {@limit}",
+  ]
+
+  summary
+    + section("Topics covered", covered)
+    + section("Topics not reached", missed)
+    + section("Still unheard", unheard)
+    + section("Hands still up", still_up)
+    + section("Speaking time", heard)
+}
+
+fn section(title: Str, take entries: List<Text>) -> List<Text> {
+  if entries.is_empty() { entries.push("None.") }
+  entries.insert(0, "## {title}")
+  entries
 }
 
 // Each number picks a person, a row or an amount.
@@ -153,13 +294,13 @@ type Step =
   | agree(u8)
   | restart
 
-type Pair { real: Meeting, model: Model = Model {} }
+type Pair { real: Meeting, model: Model }
 
 fn Pair.new(people: Int) -> Pair {
   var real = Meeting.new()
   for number in 0..people { _ = real.add_person("P{number}.") }
   for title in ["A", "B", "C"] { _ = real.add_topic(title) }
-  Pair { real }
+  Pair { real, model: Model { people } }
 }
 
 fn Pair.row(self, pick: u8) -> Item {
@@ -182,7 +323,7 @@ fn Pair.apply(edit self, step: Step) {
   match step {
     :raise(who, kind, pick) => {
       (person, under) = (Int(who) % @real.people.size, @row(pick))
-      @model.hands.push(Hand { person, parent: -1, topic: 0 })
+      @model.hands.push(Hand { person, kind, parent: -1, topic: 0 })
       @model.attach(@real.raise_hand(person, kind, under), under)
     }
     :lower(pick) => if @hand_up(pick) is some(hand) {
@@ -219,7 +360,10 @@ fn Pair.apply(edit self, step: Step) {
     }
     :move(a, b) => expect @rearranges(:move, @row(a), @row(b)) == @model.move(@row(a), @row(b))
     :merge(a, b) => expect @rearranges(:merge, @row(a), @row(b)) == @model.merge(@row(a), @row(b))
-    :agree(limit) => @real.set_pass_limit(limit % 4)
+    :agree(limit) => {
+      @real.set_pass_limit(limit % 4)
+      @model.limit = limit % 4
+    }
     :restart => @real = json.decode_saved<Meeting>(json.encode(@real))
   }
 
@@ -240,11 +384,23 @@ fn Pair.expect_agreement(self) {
 
   open = model.open_hands()
   expect if propose(real) is some(id) { open.has(id) } else { open.is_empty() }
+  expect propose(real) == model.proposal()
   expect real.outline.rows(_ => true).size == model.agenda.size + model.hands.size
+}
+
+fn Pair.expect_true_warnings(self) {
+  due = @model.due()
+  for id, hand in @model.hands {
+    if hand.is_up {
+      expect wronged_by(@real, id).map(person => Int(person)) == @model.wronged(id, due)
+    }
+  }
 }
 
 fn Pair.expect_true_record(self) {
   (real, model) = (@real, @model)
+  expect record.write(real).lines().filter(line => not line.is_empty()).join("\n")
+    == model.record().join("\n")
   for position, topic in model.agenda {
     expect real.time_on(position) == model.receipts.count(hand => model.topic_of(hand) == topic)
   }
@@ -263,6 +419,7 @@ test "any short meeting agrees with the model" (steps: List<Step>) {
   for step in steps {
     pair.apply(step)
     pair.expect_agreement()
+    pair.expect_true_warnings()
   }
 
   pair.expect_true_record()
@@ -272,7 +429,7 @@ test "any short meeting agrees with the model" (steps: List<Step>) {
 test "a long forum of thirty agrees with the model" {
   set_time_limit(120s)
   var rng = random.new(each(1, 2, 3)), pair = Pair.new(people: 30)
-  pair.real.set_pass_limit(each(1, 3))
+  pair.apply(:agree(each(1, 3)))
   for _ in 0..500 {
     (a, b) = (u8(rng.below(256)), u8(rng.below(256)))
     pair.apply(match rng.below(100) {
@@ -293,5 +450,6 @@ test "a long forum of thirty agrees with the model" {
     expect pair.model.queue.all(waiter => waiter.overtaken <= pair.real.pass_limit)
   }
 
+  pair.expect_true_warnings()
   pair.expect_true_record()
 }

@@ -62,6 +62,23 @@ test "someone who was called but never spoke is still unheard" {
   expect unheard_people(meeting).has(ann) and write(meeting).contains("covered\n\nNone.\n")
 }
 
+test "a hand that's still up shows its own wait, and an unheard person their wait in line" {
+  var meeting = forum()
+  first = meeting.raise_hand(ann, :point, buses)
+  _ = meeting.raise_hand(ann, :point, parks)
+  _ = meeting.raise_hand(bo, :point, buses)
+  meeting.give_floor(first)
+  meeting.advance(40)
+  meeting.end_turn()
+  _ = meeting.raise_hand(bo, :point, parks)
+  meeting.advance(5)
+
+  text = write(meeting)
+  expect text.contains("- Ann (point) on Parks, waited 0:45\n")
+  expect text.contains("- Bo (point) on Parks, waited 0:05\n")
+    and text.contains("- Bo: waited 0:45,")
+}
+
 test "a name isn't read as markup" {
   var meeting = Meeting.new()
   _ = meeting.add_person("<b>*Eve*")
