@@ -8,7 +8,7 @@ import ./proposal { propose, wronged_by }
 import ./record
 
 // `parent` is -1 for a hand that's directly under its topic. Only such a hand's `topic` counts.
-data Hand {
+pub data Hand {
   person: Int,
   kind: Kind,
   parent: Int,
@@ -18,10 +18,10 @@ data Hand {
   waited: Int = 0,
 }
 
-data Waiter { person: Int, waited: Int = 0, overtaken: Int = 0 }
+pub data Waiter { person: Int, waited: Int = 0, overtaken: Int = 0 }
 
 // A topic has a number for life, and `agenda` puts the numbers in order.
-data Model {
+pub data Model {
   people: Int,
   limit: Int = 3,
   clock: Int = 0,
@@ -43,15 +43,15 @@ fn Model.chain(self, hand: Int) -> List<Int> {
   chain
 }
 
-fn Model.topic_of(self, hand: Int) -> Int {
+pub fn Model.topic_of(self, hand: Int) -> Int {
   if @hands[hand].parent >= 0 { @topic_of(@hands[hand].parent) } else { @hands[hand].topic }
 }
 
-fn Model.is_open(self, hand: Int) -> Bool {
-  @hands[hand].is_up
-    and not @parked_topics.has(@topic_of(hand))
-    and not @chain(hand).any(above => @hands[above].is_parked)
+pub fn Model.is_set_aside(self, hand: Int) -> Bool {
+  @parked_topics.has(@topic_of(hand)) or @chain(hand).any(above => @hands[above].is_parked)
 }
+
+pub fn Model.is_open(self, hand: Int) -> Bool { @hands[hand].is_up and not @is_set_aside(hand) }
 
 fn Model.open_hands(self) -> List<Int> {
   List.filled_by(@hands.size, hand => hand).filter(hand => @is_open(hand))
@@ -96,23 +96,23 @@ fn Model.position(self, person: Int) -> Int {
   @queue.find_where(waiter => waiter.person == person) else @queue.size
 }
 
-fn Model.waiter(self, person: Int) -> Waiter {
+pub fn Model.waiter(self, person: Int) -> Waiter {
   @queue.get(@position(person)) else Waiter { person }
 }
 
 // Lists those in the queue who may not be passed over again.
-fn Model.due(self) -> List<Int> {
+pub fn Model.due(self) -> List<Int> {
   available = @open_hands().map(open => @hands[open].person)
   @queue
     .filter(waiter => waiter.overtaken >= @limit and available.has(waiter.person))
     .map(waiter => waiter.person)
 }
 
-fn Model.wronged(self, hand: Int, due: [Int]) -> List<Int> {
+pub fn Model.wronged(self, hand: Int, due: [Int]) -> List<Int> {
   due.filter(person => @position(person) < @position(@hands[hand].person)).sorted()
 }
 
-fn Model.seconds_by_person(self) -> List<Int> {
+pub fn Model.seconds_by_person(self) -> List<Int> {
   var seconds = List.filled(@people, 0)
   for hand in @receipts { seconds[@hands[hand].person] += 1 }
   seconds
@@ -139,7 +139,7 @@ fn Model.score(self, id: Int, used: Int) -> Int {
 }
 
 // It goes down the line, and a later hand has to do better than the best so far.
-fn Model.proposal(self) -> Int? {
+pub fn Model.proposal(self) -> Int? {
   (used, due) = (@seconds_by_person(), @due())
   var best: Int? = none, best_score = 0
   for hand in @open_hands().sorted_by(open => @position(@hands[open].person)) {
@@ -166,7 +166,7 @@ fn Model.attach(edit self, hand: Int, under: Item) {
 }
 
 // These two return false if it can't be done.
-fn Model.move(edit self, item: Item, target: Item) -> Bool {
+pub fn Model.move(edit self, item: Item, target: Item) -> Bool {
   match item {
     :request(hand) => {
       if target is :request(other) and @chain(other).has(hand) { return false }
@@ -185,7 +185,7 @@ fn Model.move(edit self, item: Item, target: Item) -> Bool {
   true
 }
 
-fn Model.merge(edit self, item: Item, target: Item) -> Bool {
+pub fn Model.merge(edit self, item: Item, target: Item) -> Bool {
   if item is :topic(from) and target is :topic(into) and from != into {
     for edit hand in @hands {
       if hand.topic == @agenda[from] { hand.topic = @agenda[into] }
@@ -206,10 +206,10 @@ fn Model.merge(edit self, item: Item, target: Item) -> Bool {
   true
 }
 
-fn time(seconds: Int) -> Text { "{seconds / 60}:{seconds % 60 / 10}{seconds % 10}" }
+pub fn time(seconds: Int) -> Text { "{seconds / 60}:{seconds % 60 / 10}{seconds % 10}" }
 
 // Lists the topic's hands from the top of the outline down.
-fn Model.hands_on(self, topic: Int) -> List<Int> {
+pub fn Model.hands_on(self, topic: Int) -> List<Int> {
   List
     .filled_by(@hands.size, hand => hand)
     .filter(hand => @topic_of(hand) == topic)
@@ -280,7 +280,7 @@ fn section(title: Str, take entries: List<Text>) -> List<Text> {
 }
 
 // Each number picks a person, a row or an amount.
-type Step =
+pub type Step =
   | raise(u8, Kind, u8)
   | lower(u8)
   | follow_proposal
@@ -294,9 +294,9 @@ type Step =
   | agree(u8)
   | restart
 
-type Pair { real: Meeting, model: Model }
+pub data Pair { real: Meeting, model: Model }
 
-fn Pair.new(people: Int) -> Pair {
+pub fn Pair.new(people: Int) -> Pair {
   var real = Meeting.new()
   for number in 0..people { _ = real.add_person("P{number}.") }
   for title in ["A", "B", "C"] { _ = real.add_topic(title) }
@@ -319,7 +319,7 @@ fn Pair.rearranges(edit self, how: outline.Rearrangement, item: Item, target: It
   true
 }
 
-fn Pair.apply(edit self, step: Step) {
+pub fn Pair.apply(edit self, step: Step) {
   match step {
     :raise(who, kind, pick) => {
       (person, under) = (Int(who) % @real.people.size, @row(pick))
@@ -370,7 +370,7 @@ fn Pair.apply(edit self, step: Step) {
   @model.update_queue()
 }
 
-fn Pair.expect_agreement(self) {
+pub fn Pair.expect_agreement(self) {
   (real, model) = (@real, @model)
   for id, hand in model.hands {
     expect real.is_open(id) == model.is_open(id) and real.hand_wait(id) == hand.waited
@@ -397,7 +397,7 @@ fn Pair.expect_true_warnings(self) {
   }
 }
 
-fn Pair.expect_true_record(self) {
+pub fn Pair.expect_true_record(self) {
   (real, model) = (@real, @model)
   expect record.write(real).lines().filter(line => not line.is_empty()).join("\n")
     == model.record().join("\n")

@@ -1,29 +1,4 @@
-// A Session runs the view with no terminal.
-import ./samples { forum }
-
-const up = "\x1b[A"
-const down = "\x1b[B"
-const escape = "\x1b"
-
-type Desk { app: App, session: ui.Session }
-
-fn Desk.new(take meeting: Meeting = forum()) -> Desk {
-  var desk = Desk { app: App.new(meeting), session: ui.Session.new((80, 24)) }
-  _ = desk.press("")
-  desk
-}
-
-// Types the keys, and returns the text on the screen.
-fn Desk.press(edit self, keys: Str) -> Text {
-  @session.send_keys(keys, uses_alt: false)
-  frame = @session.render((edit provider) => with ui.View = edit provider { show(edit @app) })
-  frame.text()
-}
-
-fn Desk.wait(edit self, time: Duration) -> Text {
-  @session.advance(time)
-  @press("")
-}
+import ./desk { Desk, down, escape, up }
 
 fn screen_after(keys: Str) -> Text {
   var desk = Desk.new()

@@ -1,0 +1,30 @@
+// The facilitator's screen and keyboard. A Session runs the view with no terminal.
+import extra/term_ui as ui
+import ./app { App }
+import ./meeting { Meeting }
+import ./samples { forum }
+import ./view
+
+pub const up = "\x1b[A"
+pub const down = "\x1b[B"
+pub const escape = "\x1b"
+
+pub data Desk { app: App, session: ui.Session }
+
+pub fn Desk.new(take meeting: Meeting = forum()) -> Desk {
+  var desk = Desk { app: App.new(meeting), session: ui.Session.new((80, 24)) }
+  _ = desk.press("")
+  desk
+}
+
+// Types the keys, and returns the text on the screen.
+pub fn Desk.press(edit self, keys: Str) -> Text {
+  @session.send_keys(keys, uses_alt: false)
+  frame = @session.render((edit provider) => with ui.View = edit provider { view.show(edit @app) })
+  frame.text()
+}
+
+pub fn Desk.wait(edit self, time: Duration) -> Text {
+  @session.advance(time)
+  @press("")
+}

@@ -1,0 +1,297 @@
+// Works whole meetings from the keyboard. After each key, the meeting and the numbers on the screen
+// have to be those of the plain model in fairness.tests.
+import random
+import ./desk { Desk, down, escape }
+import ./fairness { Model, Pair, Step, time }
+import ./meeting { Kind }
+import ./outline { Item, Rearrangement }
+
+const people = 6
+const home = "\x1b[H"
+
+// Each number picks a person, a row or an amount.
+type Key =
+  | select(u8)
+  | raise(u8, Kind)
+  | lower
+  | space
+  | enter(confirms: Bool)
+  | end_turn
+  | hold
+  | park
+  | carry(Rearrangement, u8)
+  | agree(u8)
+  | retype(is_a_name: Bool)
+  | hide
+  | undo
+  | redo
+  | wait(u8)
+
+// The model has no undo. It plays the meeting again from the start, without what's been undone.
+data Entry { step: Step, is_action: Bool = true, is_undone: Bool = false }
+
+type Room { desk: Desk, pair: Pair, log: List<Entry> = [] }
+
+fn Room.new() -> Room {
+  pair = Pair.new(people)
+  var desk = Desk.new(pair.real)
+  desk.session.resize((160, 120))
+  Room { desk, pair }
+}
+
+fn Room.act(edit self, step: Step) {
+  @log.retain(entry => not entry.is_undone)
+  @log.push(Entry { step })
+  @pair.apply(step)
+}
+
+fn Room.set_undone(edit self, at: Int?, is_undone: Bool) {
+  @log[at else return].is_undone = is_undone
+  @pair = Pair.new(people)
+  for entry in @log {
+    if not entry.is_undone { @pair.apply(entry.step) }
+  }
+}
+
+fn Room.selected(self) -> Item { @desk.app.selected else panic("there are topics") }
+
+// Moves the selection with the arrows.
+fn Room.select(edit self, pick: u8) {
+  _ = @desk.press(home)
+  rows = @desk.app.rows()
+  _ = @desk.press(down.repeat(pick % rows.size))
+  expect @selected() == rows[pick % rows.size]
+}
+
+// Returns the number by which a Step picks this row.
+fn Model.row_number(self, item: Item) -> u8 {
+  match item {
+    :topic(position) => u8(position)
+    :request(hand) => u8(@agenda.size + hand)
+  }
+}
+
+// Returns the number by which a Step picks this hand, or none if the row isn't a raised hand.
+fn Model.hand_number(self, item: Item) -> u8? {
+  :request(id) = item else return none
+  if @hands[id].is_up { u8(@hands[..id].count(hand => hand.is_up)) } else { none }
+}
+
+fn Model.topic_row(self, item: Item) -> Item {
+  :request(hand) = item else return item
+  :topic(@agenda.find(@topic_of(hand)) else panic("it's on the agenda"))
+}
+
+fn Room.press(edit self, key: Key) {
+  var model = copy @pair.model
+  item = @selected()
+  match key {
+    :select(pick) => @select(pick)
+    :raise(who, kind) => {
+      _ = @desk.press("{kind.name.first_bytes(1)}{who % people + 1}\r")
+      @act(
+        :raise(
+          who,
+          kind,
+          model.row_number(if kind is :point { model.topic_row(item) } else { item }),
+        )
+      )
+    }
+    :lower => {
+      _ = @desk.press("x")
+      if model.hand_number(item) is some(number) { @act(:lower(number)) }
+    }
+    :space => {
+      _ = @desk.press(" ")
+      if model.proposal() is not none { @act(:follow_proposal) }
+    }
+    :enter(confirms) => @call(item, confirms)
+    :end_turn => {
+      _ = @desk.press("s")
+      if model.floor is not none { @act(:end_turn) }
+    }
+    :hold => {
+      _ = @desk.press("h")
+      if model.floor is not none { @act(:hold(not model.is_paused)) }
+    }
+    :park => @park(item)
+    :carry(how, pick) => {
+      _ = @desk.press(if how is :move { "m" } else { "g" })
+      @select(pick)
+      target = @selected()
+      _ = @desk.press("\r{escape}")
+      (from, to) = (model.row_number(item), model.row_number(target))
+      if how is :move and model.move(item, target) { @act(:move(from, to)) }
+      if how is :merge and model.merge(item, target) { @act(:merge(from, to)) }
+    }
+    :agree(limit) => {
+      _ = @desk.press("l{limit % 4}\r")
+      @act(:agree(limit))
+    }
+    // Accepting a name, a title or a note as it stands is a step for undo, and changes nothing.
+    :retype(is_a_name) => {
+      _ = @desk.press(if is_a_name { "\te\r\t" } else { "e\r" })
+      @act(:wait(0))
+    }
+    :hide => _ = @desk.press("f")
+    :undo => {
+      _ = @desk.press("u")
+      @set_undone(@log.find_last_where(entry => entry.is_action and not entry.is_undone), true)
+    }
+    :redo => {
+      _ = @desk.press("U")
+      @set_undone(@log.find_where(entry => entry.is_undone), false)
+    }
+    :wait(seconds) => {
+      _ = @desk.wait(1s * seconds)
+      @log.push(Entry { step: :wait(seconds), is_action: false })
+      @pair.apply(:wait(seconds))
+    }
+  }
+
+  expect @desk.app.meeting == @pair.real
+  @pair.expect_agreement()
+  screen = @desk.press("")
+  @expect_true_outline(screen)
+  @expect_true_people(screen)
+}
+
+// There's a warning just when someone would be wronged, and it names them all.
+fn Room.call(edit self, item: Item, confirms: Bool) {
+  model = @pair.model
+  screen = @desk.press("\r")
+  (:request(hand), some(number)) = (item, model.hand_number(item)) else return
+  names = model.wronged(hand, model.due()).map(person => "P{person}.")
+  expect screen.contains("anyway?") == not names.is_empty()
+  if not names.is_empty() {
+    expect screen.contains("limit for {names.join(", ")}.") and @desk.app.meeting == @pair.real
+    _ = @desk.press(if confirms { "y" } else { escape })
+    if not confirms { return }
+  }
+
+  @act(:overrule(number))
+}
+
+// Inside a parked thread, the key works only on a row that was parked itself.
+fn Room.park(edit self, item: Item) {
+  model = @pair.model
+  _ = @desk.press("k")
+  is_parked = match item {
+    :topic(position) => model.parked_topics.has(model.agenda[position])
+    :request(hand) => model.hands[hand].is_parked
+  }
+
+  if not is_parked and item is :request(hand) and model.is_set_aside(hand) { return }
+  @act(:park(model.row_number(item), not is_parked))
+}
+
+// Returns the rows of the left or the right panel at the bottom, with single spaces in them.
+fn panel_rows(screen: Str, is_right: Bool) -> List<Text> {
+  screen.lines()[6..]
+    .filter_map(line => line.split_text("│").get(if is_right { 3 } else { 1 }))
+    .map(row => row.words().list().join(" "))
+    .filter(row => not row.is_empty())
+}
+
+// Every topic and every raised hand is there, in order and with its time.
+fn Room.expect_true_outline(self, screen: Str) {
+  model = @pair.model
+  proposed = model.proposal()
+  var expected = List<Text>()
+  for topic in model.agenda {
+    seconds = model.receipts.count(hand => model.topic_of(hand) == topic)
+    tag = if model.parked_topics.has(topic) { "[parked] " } else { "" }
+    expected.push("{tag}{model.titles[topic]} {time(seconds)}")
+    for id in model.hands_on(topic) {
+      hand = model.hands[id]
+      name = "{["•", "↳", "?"][Int(hand.kind)]} {if hand.is_parked { "[parked] " } else { "" }}P{hand.person}."
+      if id == model.floor {
+        expected.push("{name} speaking {time(model.receipts.count(receipt => receipt == id))}")
+      } else if hand.is_up {
+        status = if id == proposed {
+          "next"
+        } else if model.is_open(id) {
+          "waiting"
+        } else {
+          "parked"
+        }
+
+        expected.push("{name} {status} {time(hand.waited)}")
+      }
+    }
+  }
+
+  shown = panel_rows(screen, is_right: false)
+  expect shown.filter(row => not row.contains(" spoke ") and not row.ends_with("lowered"))
+    == expected
+}
+
+// The line is at the top, and after it come the others, with the quietest first.
+fn Room.expect_true_people(self, screen: Str) {
+  model = @pair.model
+  used = model.seconds_by_person()
+  var order = model.queue.map(waiter => waiter.person)
+  for hand in model.hands {
+    if hand.is_up { _ = order.push_unique(hand.person) }
+  }
+
+  in_line = order.size
+  for person in List.filled_by(people, person => person).sorted_by(person => used[person]) {
+    _ = order.push_unique(person)
+  }
+
+  var expected: List<Text> = ["# Name Used Wait Pass"]
+  for row, person in order {
+    waiter = model.waiter(person)
+    wait = if row < in_line {
+      " {time(waiter.waited)} {waiter.overtaken}/{model.limit}"
+    } else {
+      ""
+    }
+
+    expected.push(
+      "{person + 1} P{person}. {if used[person] > 0 { time(used[person]) } else { "-" }}{wait}"
+    )
+  }
+
+  expect panel_rows(screen, is_right: true) == expected
+  expect screen.contains("{used.count(seconds => seconds == 0)} of {people} unheard")
+}
+
+type Keys = List<Key> where it.size <= 30
+
+test "any few keys do what the model does" (keys: Keys) {
+  set_time_limit(120s)
+  var room = Room.new()
+  for key in keys { room.press(key) }
+  room.pair.expect_true_record()
+}
+
+// Generated keys seldom bring anyone to the limit, so this draws them in a meeting's proportions.
+test "a long meeting at the keyboard agrees with the model" {
+  set_time_limit(120s)
+  var rng = random.new(each(1, 2, 3)), room = Room.new()
+  room.press(:agree(1))
+  for _ in 0..200 {
+    (number, is_heads) = (u8(rng.below(256)), rng.below(2) == 0)
+    if rng.below(2) == 0 { room.press(:select(u8(rng.below(256)))) }
+    room.press(match rng.below(100) {
+      0..=24 => :raise(number, Kind.all[rng.below(3)])
+      25..=39 => :wait(number)
+      40..=47 => :space
+      48..=62 => :enter(is_heads)
+      63..=66 => :park
+      67..=72 => :carry(if is_heads { :move } else { :merge }, number)
+      73..=75 => :lower
+      76..=77 => :end_turn
+      78..=80 => :hold
+      81..=82 => :agree(number)
+      83..=85 => :retype(is_heads)
+      86 => :hide
+      87..=94 => :undo
+      else => :redo
+    })
+  }
+
+  room.pair.expect_true_record()
+}
