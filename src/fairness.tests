@@ -14,6 +14,7 @@ pub data Hand {
   parent: Int,
   topic: Int,
   is_up: Bool = true,
+  was_called: Bool = false,
   is_parked: Bool = false,
   waited: Int = 0,
 }
@@ -86,7 +87,7 @@ fn Model.call(edit self, hand: Int) -> Int {
     }
   }
 
-  @hands[hand].is_up = false
+  (@hands[hand].is_up, @hands[hand].was_called) = (false, true)
   (@floor, @latest, @is_paused) = (hand, hand, false)
   worst
 }

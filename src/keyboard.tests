@@ -152,6 +152,7 @@ fn Room.press(edit self, key: Key) {
   expect @desk.app.meeting == @pair.real
   @pair.expect_agreement()
   screen = @desk.press("")
+  @expect_true_floor(screen)
   @expect_true_outline(screen)
   @expect_true_people(screen)
 }
@@ -185,18 +186,47 @@ fn Room.park(edit self, item: Item) {
   @act(:park(model.row_number(item), not is_parked))
 }
 
-// Returns the rows of the left or the right panel at the bottom, with single spaces in them.
-fn panel_rows(screen: Str, is_right: Bool) -> List<Text> {
-  screen.lines()[6..]
+// Returns what the left or the right panel has on these lines, with single spaces in it.
+fn panel_rows(lines: [Str], is_right: Bool) -> List<Text> {
+  lines
     .filter_map(line => line.split_text("│").get(if is_right { 3 } else { 1 }))
     .map(row => row.words().list().join(" "))
     .filter(row => not row.is_empty())
 }
 
-// Every topic and every raised hand is there, in order and with its time.
+fn Model.spoken(self, hand: Int) -> Int { @receipts.count(receipt => receipt == hand) }
+
+// The top of the screen names the speaker, and whoever Space would call, with the facts about them.
+fn Room.expect_true_floor(self, screen: Str) {
+  model = @pair.model
+  speaking = panel_rows(screen.lines()[1..4], is_right: false)
+  expect speaking[speaking.size - 1].starts_with("Meeting {time(model.clock)}")
+  if model.floor is some(id) {
+    hold = if model.is_paused { "on hold at " } else { "" }
+    expect speaking[0] == "P{model.hands[id].person}. {hold}{time(model.spoken(id))}"
+  } else {
+    expect speaking[0] == "Nobody"
+  }
+
+  next = panel_rows(screen.lines()[1..4], is_right: true)
+  if model.proposal() is some(id) {
+    waiter = model.waiter(model.hands[id].person)
+    used = model.seconds_by_person()[waiter.person]
+    warning = if waiter.overtaken >= model.limit { " can't be passed over" } else { "" }
+    expect next[0] == "P{waiter.person}.{warning}"
+    expect next[2].starts_with(if used > 0 { "used {time(used)} " } else { "unheard " })
+    expect next[2].contains("waited {time(waiter.waited)}")
+  } else {
+    has_hands = model.hands.any(hand => hand.is_up)
+    expect next == [if has_hands { "Every raised hand is parked." } else { "No hands are up." }]
+  }
+}
+
+// Every topic and every raised hand is there, in order and with its time. So is each finished turn
+// that isn't hidden.
 fn Room.expect_true_outline(self, screen: Str) {
   model = @pair.model
-  proposed = model.proposal()
+  (proposed, rows) = (model.proposal(), @desk.app.rows())
   var expected = List<Text>()
   for topic in model.agenda {
     seconds = model.receipts.count(hand => model.topic_of(hand) == topic)
@@ -206,7 +236,7 @@ fn Room.expect_true_outline(self, screen: Str) {
       hand = model.hands[id]
       name = "{["•", "↳", "?"][Int(hand.kind)]} {if hand.is_parked { "[parked] " } else { "" }}P{hand.person}."
       if id == model.floor {
-        expected.push("{name} speaking {time(model.receipts.count(receipt => receipt == id))}")
+        expected.push("{name} speaking {time(model.spoken(id))}")
       } else if hand.is_up {
         status = if id == proposed {
           "next"
@@ -217,13 +247,14 @@ fn Room.expect_true_outline(self, screen: Str) {
         }
 
         expected.push("{name} {status} {time(hand.waited)}")
+      } else if hand.was_called and (not @desk.app.hides_finished or rows.has(:request(id))) {
+        expected.push("{name} spoke {time(model.spoken(id))}")
       }
     }
   }
 
-  shown = panel_rows(screen, is_right: false)
-  expect shown.filter(row => not row.contains(" spoke ") and not row.ends_with("lowered"))
-    == expected
+  shown = panel_rows(screen.lines()[6..], is_right: false)
+  expect shown.filter(row => not row.ends_with("lowered")) == expected
 }
 
 // The line is at the top, and after it come the others, with the quietest first.
@@ -254,7 +285,7 @@ fn Room.expect_true_people(self, screen: Str) {
     )
   }
 
-  expect panel_rows(screen, is_right: true) == expected
+  expect panel_rows(screen.lines()[6..], is_right: true) == expected
   expect screen.contains("{used.count(seconds => seconds == 0)} of {people} unheard")
 }
 

@@ -208,6 +208,12 @@ test "e corrects a title, a note or a name" {
   expect screen_after("\te\x15ANN\r").contains("Renamed number 1 to ANN.")
 }
 
+test "e changes only the selected note" {
+  var desk = Desk.new()
+  _ = desk.press("p1\tFares\rp2\r{down}{down}eShade\r")
+  expect desk.app.meeting.requests.map(request => request.note) == ["Fares", "Shade"]
+}
+
 test "a adds someone who has no hand up" {
   expect screen_after("a林志明\r").contains("5 of 5 unheard")
   expect screen_after("aann\r").contains("Someone already has that name.")
