@@ -89,6 +89,29 @@ test "whichever step of a save goes wrong, the meeting can carry on" with scenar
   })
 }
 
+// The record is written second, since a folder that has only a record is refused.
+test "a fault in the very first save doesn't leave a folder that can't be opened" with scenarios {
+  on_machine(() => {
+    press(open(), "tBuses\r", "Added the topic")
+    expect read_file("forum/meeting.json") is none
+    simulate(() => _ = tasks.sleep(1500ms))
+
+    power_loss()
+    press(open(), "tParks\r", "Added the topic")
+  })
+}
+
+test "whenever the power fails, no more than about a second is lost" with scenarios {
+  on_machine(() => {
+    process = meeting_under_way()
+    _ = tasks.sleep(300ms * each(0..8))
+    press(process, "pCy\r", "Added Cy's point.")
+    _ = tasks.sleep(1s)
+    power_loss()
+    expect saved_meeting().people.size == 3 and saved_record().contains("- Cy: waited")
+  })
+}
+
 test "a second copy can't open the same meeting" with scenarios {
   on_machine(() => {
     first = meeting_under_way()
