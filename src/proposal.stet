@@ -111,6 +111,7 @@ pub fn propose(meeting: Meeting) -> RequestId? {
     open
   }
 
+  // The allowed hands are exactly the open ones that keep the limit.
   prove every id in 0..meeting.requests.size {
     if meeting.is_open(id) and meeting.is_at_limit(meeting.requests[id].person) {
       due.has(id) and last_place is some(last) and last <= place_of(meeting, id)

@@ -108,6 +108,8 @@ pub fn calling_keeps_the_order(
 
   var after = copy before
   after.give_floor(id)
+
+  // Ending the turn gives a queue of everyone with a hand up, and it's still in order.
   spec longer = before.after_the_turn(queue)
   spec called = before.requests[id].person
   prove every person in 0..before.people.size { longer.has(person) == before.wants_a_turn(person) }

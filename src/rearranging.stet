@@ -79,7 +79,6 @@ pub fn Outline.merge_threads(edit self, top: RequestId, into: RequestId) {
   @move_thread(top, :request(into))
   @places[top].is_parked = false
   for id in 0..@places.size {
-    invariant @places.size == old @places.size and @topics == old @topics
     invariant every other, before in old @places {
       @places[other].parent
           == (if other == top or (other < id and before.parent == top) {
