@@ -17,6 +17,9 @@
 5. While any hand is up outside a parked thread, the program proposes one of those hands.
 6. The record names everyone who hasn't been heard, and nobody who has.
 7. If the program stops, the meeting carries on from where it was saved.
+8. The facilitator is warned before passing me over beyond the limit, even if I'm already past it.
+9. Undo takes back one action, and never an earlier one along with it.
+10. Only a key for the floor, or undo or redo, starts or stops the timing of my turn.
 
 ## Other rules that a user would notice
 - Someone with several hands up has one place in line. They go to the back after each turn, and the
