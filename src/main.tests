@@ -1,10 +1,11 @@
 // These tests run the real main on a simulated machine, where waiting takes no time.
+import io
 import json
 import tasks
 import extra/tui
 import server/scenarios {
-  HostProcess, becomes_true, power_loss, read_file, run_command, set_disk_fault, start_command,
-  write_file,
+  HostProcess, becomes_true, main_host, power_loss, read_file, run_command, set_disk_fault,
+  start_command, write_file,
 }
 
 fn on_machine(scene: fn()) { scenarios.run(main, autostart: false, scene) }
@@ -118,6 +119,21 @@ test "a second copy can't open the same meeting" with scenarios {
     second = start_command("forum", has_terminal: true)
     expect second.wait_for_exit(5s) == 1 and second.terminal_output().contains("already open")
     press(first, " ", "Gave Bo the floor.")
+  })
+}
+
+test "a meeting that's still open doesn't replace a new one that took its folder's name"
+    with scenarios {
+  on_machine(() => {
+    _morning = meeting_under_way()
+    main_host().run_function(() => io.rename("forum", "morning"))
+    afternoon = open()
+    afternoon.type_text("tParks\rq")
+    expect afternoon.wait_for_exit(5s) == 0
+
+    _ = tasks.sleep(3s)
+    expect saved_record().contains("- Parks\n")
+    expect saved_meeting().outline.topics[0].title == "Parks"
   })
 }
 
