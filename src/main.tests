@@ -4,8 +4,8 @@ import json
 import tasks
 import extra/tui
 import server/scenarios {
-  HostProcess, becomes_true, main_host, power_loss, read_file, run_command, set_disk_fault,
-  start_command, write_file,
+  HostProcess, becomes_true, main_host, power_loss, read_file, remove_file, run_command,
+  set_disk_fault, start_command, write_file,
 }
 
 fn on_machine(scene: fn()) { scenarios.run(main, autostart: false, scene) }
@@ -134,6 +134,70 @@ test "a meeting that's still open doesn't replace a new one that took its folder
     _ = tasks.sleep(3s)
     expect saved_record().contains("- Parks\n")
     expect saved_meeting().outline.topics[0].title == "Parks"
+  })
+}
+
+type Departure = renamed | removed
+type Arrival = just_opened | finished_meeting | only_a_record | damaged_meeting
+
+// This leaves the folder's files in elsewhere/, as they are just now.
+fn take_folder_away(how: Departure) {
+  main_host().run_function(() => match how {
+    :renamed => io.rename("forum", "elsewhere")
+    :removed => {
+      io.make_folders("elsewhere")
+      for name in io.list_names("forum") { io.copy_file("forum/{name}", "elsewhere/{name}") }
+      io.remove_tree("forum")
+    }
+  })
+}
+
+fn files_in(folder: Str) -> List<Text?> {
+  ["meeting.json", "record.md"].map(name => read_file("{folder}/{name}"))
+}
+
+test "whatever takes the folder's name is left alone, and the facilitator is told" with scenarios {
+  on_machine(() => {
+    first = meeting_under_way()
+    arrival = each(Arrival.all)
+    second = open("other")
+    press(second, "tParks\r", "Added the topic")
+
+    // A copy that's stopped before its first save has nothing but its lock to protect it.
+    if arrival is :just_opened { second.signal(:stop) } else { second.type_text("q") }
+    _ = tasks.sleep(1s)
+    if arrival is :only_a_record { remove_file("other/meeting.json") }
+    if arrival is :damaged_meeting { write_file("other/meeting.json", "shopping list") }
+
+    theirs = files_in("other")
+    take_folder_away(each(Departure.all))
+    main_host().run_function(() => io.rename("other", "forum"))
+    _ = tasks.sleep(3s)
+    expect files_in("forum") == theirs and screen(first).contains("Not saved")
+
+    first.type_text("q")
+    expect first.wait_for_exit(5s) == 1 and first.terminal_output().contains("- Bo: waited")
+    expect files_in("forum") == theirs
+  })
+}
+
+// A copy stands for a drive that's been pulled out and put back.
+test "once its folder is back, or an empty one is there, the meeting is saved and locked again"
+    with scenarios {
+  on_machine(() => {
+    process = meeting_under_way()
+    take_folder_away(each(Departure.all))
+    press(process, "pCy\r", "Added Cy's point.")
+    expect becomes_true(2s, () => screen(process).contains("Not saved"))
+
+    is_empty = each(false, true)
+    main_host().run_function(() => {
+      if is_empty { io.make_folders("forum") } else { io.rename("elsewhere", "forum") }
+    })
+
+    expect becomes_true(2s, () => not screen(process).contains("Not saved"))
+    expect saved_meeting().people.size == 3 and saved_record().contains("- Cy: waited")
+    expect run_command("forum").stderr.contains("already open")
   })
 }
 
