@@ -20,6 +20,7 @@
 8. The facilitator is warned before passing me over beyond the limit, even if I'm already past it.
 9. Undo takes back one action, and never an earlier one along with it.
 10. Only a key for the floor, or undo or redo, starts or stops the timing of my turn.
+11. My meeting isn't replaced by another that was opened under the same folder name.
 
 ## Other rules that a user would notice
 - Someone with several hands up has one place in line. They go to the back after each turn, and the
@@ -50,3 +51,6 @@
   then loses more.
 - Only one copy of the program can have a folder open. A folder that has a record.md but no
   meeting.json is refused, so that the record isn't replaced.
+- If the folder is renamed, removed or replaced while it's open, saves fail until its name leads to
+  an empty folder, or to one with the meeting as it was last saved. Within the open folder, each
+  save replaces both files, even if someone has edited them.

@@ -68,7 +68,7 @@ fn run_on_screen(folder: Path, edit app: App) -> ui.Ending {
 // The options only set up a new meeting, so that repeating the command after a crash doesn't bring
 // back a name or a limit that has since been corrected.
 fn open_meeting(options: Options) -> App {
-  if storage.load(options.folder.path()) is some(saved) {
+  if storage.open(options.folder.path()) is some(saved) {
     var app = App.resume(saved)
     if options.people is not none or options.max_passes is not none {
       app.notice.add(" It keeps its own people and limit.")
@@ -88,7 +88,6 @@ fn open_meeting(options: Options) -> App {
 
 fn run(options: Options) -> ui.Ending {
   folder = options.folder.path()
-  _lock = storage.claim_folder(folder)
   var app = open_meeting(options)
   ending = run_on_screen(folder, edit app)
 
