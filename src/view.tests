@@ -271,3 +271,9 @@ test "seconds that pass while the program is held up go to whoever had the floor
   _ = desk.wait(1s)
   expect desk.app.meeting.time_used(0) == 60 and desk.app.meeting.time_used(1) == 1
 }
+
+test "x doesn't lower Ann's hand while Cy is highlighted among the people" {
+  var desk = Desk.new()
+  _ = desk.press("p1\rp2\rp3\r{down}\t{down}{down}x")
+  expect desk.app.meeting.is_raised(0)
+}
