@@ -1,3 +1,4 @@
+import extra/tui
 import ./desk { Desk, down, escape, up }
 
 fn screen_after(keys: Str) -> Text {
@@ -276,4 +277,23 @@ test "x doesn't lower Ann's hand while Cy is highlighted among the people" {
   var desk = Desk.new()
   _ = desk.press("p1\rp2\rp3\r{down}\t{down}{down}x")
   expect desk.app.meeting.is_raised(0)
+}
+
+fn meeting_after(take desk: Desk, event: tui.Event) -> Meeting {
+  desk.session.send_event(event)
+  _ = desk.press("")
+  desk.app.meeting
+}
+
+test "while a person is highlighted, no key's effect depends on the row left behind in the outline" {
+  var desk = Desk.new()
+  _ = desk.press("p1\rp2\rp3\r{down}{each("", "m", "g")}")
+  var other = copy desk
+  _ = desk.press("\t")
+  _ = other.press("{each(up, down, down.repeat(3))}\t")
+  expect desk.session.focused_name() == "people" and desk.app.selected != other.app.selected
+
+  for event in desk.session.active_events() {
+    expect meeting_after(desk, event) == meeting_after(other, event)
+  }
 }
