@@ -43,6 +43,7 @@
   past the start of this run.
 - Two people can't have the same name, whatever its case. A roster that repeats one is refused.
 - In the box that asks whose hand it is, digits alone always mean a person's number.
+- While a person is highlighted in the list of people, Enter, `x` and `k` only say to press Tab.
 - `--people` and `--max-passes` only set up a new meeting. A saved one keeps its own, and says so.
 - If a save fails, the meeting goes on under a warning. If the last one fails, the record is printed
   and the exit code is 1.

@@ -45,9 +45,9 @@ pub fn show(edit app: App) {
 fn keys(edit app: App) {
   if ui.is_pressed(:char(' '), help: "next") { app.call_proposed() }
   if app.carried is some(carried) {
-    if ui.is_pressed(:enter) { app.put_down(carried) }
+    if ui.is_pressed(:enter) and is_in_outline(edit app) { app.put_down(carried) }
     if ui.is_pressed(:escape) { app.carried = none }
-  } else if ui.is_pressed(:enter, help: "call") {
+  } else if ui.is_pressed(:enter, help: "call") and is_in_outline(edit app) {
     app.call_selected()
   }
 
@@ -58,13 +58,13 @@ fn keys(edit app: App) {
   if ui.is_pressed(:char('p'), help: "point") { app.ask_who(:point) }
   if ui.is_pressed(:char('r'), help: "reply") { app.ask_who(:reply) }
   if ui.is_pressed(:char('c'), help: "clarify") { app.ask_who(:clarification) }
-  if ui.is_pressed(:char('x'), help: "lower") { app.lower_hand() }
+  if ui.is_pressed(:char('x'), help: "lower") and is_in_outline(edit app) { app.lower_hand() }
   if ui.is_pressed(:char('a')) { app.open(:new_person) }
   if ui.is_pressed(:char('e')) { app.edit_selected() }
 
   if ui.is_pressed(:char('m'), help: "move") { pick_up(edit app, :move) }
   if ui.is_pressed(:char('g'), help: "merge") { pick_up(edit app, :merge) }
-  if ui.is_pressed(:char('k'), help: "park") { app.toggle_parked() }
+  if ui.is_pressed(:char('k'), help: "park") and is_in_outline(edit app) { app.toggle_parked() }
   if ui.is_pressed(:char('f')) { app.hides_finished = not app.hides_finished }
 
   if ui.is_pressed(:char('l')) { app.open(:pass_limit) }
@@ -72,6 +72,14 @@ fn keys(edit app: App) {
   if ui.is_pressed(:char('U')) { app.redo() }
   if ui.is_pressed(:char('?'), help: "all keys") { app.open(:help) }
   if ui.is_pressed(:char('q'), help: "quit") { ui.quit() }
+}
+
+// A key that acts at once on the outline's row would seem to be about a highlighted person, so it's
+// refused there. The other keys for a row say which it is before they change anything.
+fn is_in_outline(edit app: App) -> Bool {
+  if not ui.has_focus("people") { return true }
+  app.notice = "That key works on a row of the outline. Press Tab to go there."
+  false
 }
 
 fn pick_up(edit app: App, how: Rearrangement) {

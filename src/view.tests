@@ -275,8 +275,9 @@ test "seconds that pass while the program is held up go to whoever had the floor
 
 test "x doesn't lower Ann's hand while Cy is highlighted among the people" {
   var desk = Desk.new()
-  _ = desk.press("p1\rp2\rp3\r{down}\t{down}{down}x")
-  expect desk.app.meeting.is_raised(0)
+  screen = desk.press("p1\rp2\rp3\r{down}\t{down}{down}x")
+  expect desk.app.meeting.is_raised(0) and screen.contains("Press Tab")
+  expect desk.press("\tx").contains("Lowered Ann's hand.")
 }
 
 fn meeting_after(take desk: Desk, event: tui.Event) -> Meeting {
