@@ -41,7 +41,8 @@
 - Undo gives the meeting that there would be now without that action. The seconds since then go to
   whoever would have had the floor, or aren't timed if nobody would. It goes back 100 steps, and not
   past the start of this run.
-- Two people can't have the same name, whatever its case. A roster that repeats one is refused.
+- Two people can't have the same name. Case, invisible characters and forms such as full-width
+  letters make no difference. A roster that repeats a name is refused.
 - In the box that asks whose hand it is, digits alone always mean a person's number.
 - While a person is highlighted in the list of people, Enter, `x` and `k` only say to press Tab.
 - `--people` and `--max-passes` only set up a new meeting. A saved one keeps its own, and says so.

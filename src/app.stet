@@ -4,7 +4,7 @@ import ./meeting { Kind, Meeting, Person, PersonId, Request }
 import ./outline { IntoItself, Item, Mismatched, Rearrangement, RequestId, TopicId }
 import ./picker { Choice }
 import ./proposal { keeps_the_limit, propose, wronged_by }
-import ./words { Label, Seconds, minutes, tidy, whole_number }
+import ./words { Label, Seconds, label, minutes, tidy, whole_number }
 
 const name_taken = "Someone already has that name. Add something to tell the two apart."
 
@@ -176,7 +176,7 @@ pub fn App.rename(edit self, person: PersonId) {
   @finish("Renamed number {person + 1} to {name}.")
 }
 
-fn App.typed_label(self) -> Label? { Label.of(tidy(@form.text)) }
+fn App.typed_label(self) -> Label? { label(@form.text) }
 
 pub fn App.edit_selected(edit self) {
   match @selected {

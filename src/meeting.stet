@@ -2,9 +2,8 @@
 part line, queue, accounts
 
 import json { Json }
-import unicode
 import ./outline { Item, Outline, Rearrangement, RequestId, TopicId }
-import ./words { Label, Seconds }
+import ./words { Label, Seconds, name_key }
 
 pub const default_pass_limit = 3
 
@@ -122,8 +121,8 @@ pub fn Meeting.everyone(self) -> List<PersonId> {
 }
 
 pub fn Meeting.find_person(self, name: Str) -> PersonId? {
-  key = unicode.name_key(name)
-  @people.find_where(person => unicode.name_key(person.name) == key)
+  key = name_key(name)
+  @people.find_where(person => name_key(person.name) == key)
 }
 
 pub fn Meeting.add_person(edit self, name: Label) -> PersonId {

@@ -1,7 +1,6 @@
 // Finds who raised a hand, from the few characters that the facilitator has time to type.
-import unicode
 import ./meeting { Meeting, PersonId }
-import ./words { Label, tidy, whole_number }
+import ./words { Label, label, name_key, tidy, whole_number }
 
 pub type Choice = known(PersonId) | newcomer(Label)
 
@@ -14,13 +13,13 @@ pub fn choices(meeting: Meeting, typed: Str) -> List<Choice> {
   }
 
   exact = meeting.find_person(name)
-  part = unicode.name_key(name)
+  part = name_key(name)
   var found = List<Choice>()
   if exact is some(id) { found.push(:known(id)) }
   for id, person in meeting.people {
-    if id != exact and unicode.name_key(person.name).contains(part) { found.push(:known(id)) }
+    if id != exact and name_key(person.name).contains(part) { found.push(:known(id)) }
   }
 
-  if exact is none and Label.of(name) is some(label) { found.push(:newcomer(label)) }
+  if exact is none and label(name) is some(new_name) { found.push(:newcomer(new_name)) }
   found
 }

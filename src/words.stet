@@ -19,6 +19,18 @@ expect tidy("  Bus \t lanes\n") == "Bus lanes"
 expect tidy("\u{3000}陳怡君\u{3000}") == "陳怡君"
 expect tidy("a\x1b[2Jb") == "a [2Jb"
 
+// Names that read the same have the same key. Only the key drops what can't be seen, since some of
+// those characters choose how a name is drawn.
+pub fn name_key(name: Str) -> Text {
+  visible = unicode.split_where(name, unicode.is_default_ignorable).join("")
+  unicode.name_key(tidy(unicode.nfkc(visible)))
+}
+
+// Returns none if there's nothing in the text to see.
+pub fn label(typed: Str) -> Label? {
+  if name_key(typed).is_empty() { none } else { Label.of(tidy(typed)) }
+}
+
 // An input method for Chinese may send full-width digits.
 pub fn whole_number(typed: Str) -> Size? { Size.of(try unicode.nfkc(tidy(typed)).parse_digits(10)) }
 
