@@ -229,6 +229,20 @@ test "a slow disk doesn't shut the keys out, and leave the wrong speaker being t
   })
 }
 
+test "what's done after the disk has hung for a minute survives a kill" with scenarios {
+  on_machine(() => {
+    process = meeting_under_way()
+    set_disk_fault(:stalled("forum"))
+    _ = tasks.sleep(1m)
+    set_disk_fault(:ok)
+    _ = tasks.sleep(2s)
+    press(process, "pCy\r", "Added Cy's point.")
+    _ = tasks.sleep(30s)
+    process.signal(:kill)
+    expect saved_meeting().people.size == 3
+  })
+}
+
 test "a record that can't be saved is printed at the end" with scenarios {
   on_machine(() => {
     process = meeting_under_way()
