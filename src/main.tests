@@ -243,6 +243,25 @@ test "what's done after the disk has hung for a minute survives a kill" with sce
   })
 }
 
+test "whatever was wrong with the disk, saves are up to date within seconds of its recovery"
+    with scenarios {
+  on_machine(() => {
+    process = meeting_under_way()
+    set_disk_fault(each(:stalled("forum"), :slow(2s), :full, :error), checks_next_run: false)
+    _ = tasks.sleep(each(3s, 20s, 2m))
+    set_disk_fault(:ok)
+
+    // A slow step that's under way has 2 seconds to go. Then there's a rest, and the next beat.
+    _ = tasks.sleep(2s + 5s + 1s)
+    for number in 1..=3 {
+      press(process, "aGuest {number}\r", "Added Guest {number}")
+      _ = tasks.sleep(1s)
+      expect saved_record().contains("- Guest {number}:")
+      expect saved_meeting().people.size == 2 + number
+    }
+  })
+}
+
 test "a record that can't be saved is printed at the end" with scenarios {
   on_machine(() => {
     process = meeting_under_way()
