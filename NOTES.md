@@ -49,8 +49,8 @@
 - If a save fails, the meeting goes on under a warning. If the last one fails, the record is printed
   and the exit code is 1.
 - Keys wait while a save is under way, and until then the seconds go to whoever had the floor. Each
-  save is followed by a rest as long as it took, so a slow disk is saved to less often, and a kill
-  then loses more.
+  save is followed by a rest as long as it took, up to 5 seconds, so a slow disk is saved to less
+  often, and a kill then loses more.
 - Only one copy of the program can have a folder open. A folder that has a record.md but no
   meeting.json is refused, so that the record isn't replaced.
 - If the folder is renamed, removed or replaced while it's open, saves fail until its name leads to

@@ -28,6 +28,7 @@ Options is cli.Cli { folder as "FOLDER", people as "--people FILE" }
 const time_to_stop = 5s
 
 const save_interval = 1s
+const longest_rest = 5s
 
 // Esc and a quick second key are two commands here, and never Alt.
 const screen_options = ui.Options { uses_alt: false }
@@ -36,7 +37,8 @@ const screen_options = ui.Options { uses_alt: false }
 // tried again. The clock is part of the meeting, so there's always something new to save.
 //
 // No key is read during a save, or while another is due. So each is followed by a rest as long as
-// it took, or a slow disk would shut the keys out altogether.
+// it took, or a slow disk would shut the keys out altogether. The rest has a limit, since nothing
+// is saved during it, and a disk that hung once may be well again.
 fn autosave(folder: Path, edit app: App) {
   if ui.every("save", save_interval) {
     started = Clock.monotonic()
@@ -45,7 +47,7 @@ fn autosave(folder: Path, edit app: App) {
     app.save_failure = none
     storage.save(folder, app.meeting) catch e { app.save_failure = "{e}" }
     ended = Clock.monotonic()
-    app.no_save_until = ended + (ended - started)
+    app.no_save_until = ended + min(ended - started, longest_rest)
   }
 }
 
