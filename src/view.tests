@@ -298,3 +298,8 @@ test "while a person is highlighted, no key's effect depends on the row left beh
     expect meeting_after(desk, event) == meeting_after(other, event)
   }
 }
+
+test "a count of ten is shown with its limit" {
+  var desk = Desk.new()
+  expect desk.press("l12\r{down}p1\r{"p2\r\x1b[F\r".repeat(10)}").contains("10/12")
+}
