@@ -1,5 +1,6 @@
 import extra/tui
 import ./desk { Desk, down, escape, up }
+import ./samples { ann, bo, buses, forum }
 
 fn screen_after(keys: Str) -> Text {
   var desk = Desk.new()
@@ -302,4 +303,26 @@ test "while a person is highlighted, no key's effect depends on the row left beh
 test "a count of ten is shown with its limit" {
   var desk = Desk.new()
   expect desk.press("l12\r{down}p1\r{"p2\r\x1b[F\r".repeat(10)}").contains("10/12")
+}
+
+test "a person's numbers are shown whole, beside their name" {
+  (limit, passes) = each((3, 2), (12, 11), (100, 0), (100, 100))
+  (seconds, time) = each((5, "0:05"), (7200, "120:00"), (86400, "1440:00"))
+  var meeting = forum()
+  meeting.set_pass_limit(limit)
+  meeting.give_floor(meeting.raise_hand(ann, :point, buses))
+  meeting.advance(seconds)
+  meeting.end_turn()
+  _ = meeting.raise_hand(ann, :point, buses)
+  for _ in 0..passes { meeting.give_floor(meeting.raise_hand(bo, :point, buses)) }
+  meeting.advance(seconds)
+
+  var desk = Desk.new(meeting)
+  expect desk.press("").words().list().join(" ").contains("1 Ann {time} {time} {passes}/{limit}")
+}
+
+test "the people's names can be read on a screen 60 columns wide" {
+  var desk = Desk.new()
+  desk.session.resize((60, 16))
+  expect desk.press("a陳怡君\rp5\r").contains("5 陳怡君")
 }
