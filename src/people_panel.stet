@@ -2,11 +2,11 @@
 part of view
 
 const people_columns = [
-  ui.TableColumn { title: "#", width: :fixed(3), align: :right },
+  ui.TableColumn { title: "#", width: :fit, align: :right },
   ui.TableColumn { title: "Name" },
-  ui.TableColumn { title: "Used", width: :fixed(6), align: :right },
-  ui.TableColumn { title: "Wait", width: :fixed(6), align: :right },
-  ui.TableColumn { title: "Pass", width: :fixed(4), align: :right },
+  ui.TableColumn { title: "Used", width: :fit, align: :right },
+  ui.TableColumn { title: "Wait", width: :fit, align: :right },
+  ui.TableColumn { title: "Pass", width: :fit, align: :right },
 ]
 
 fn people_panel(edit app: App) {
