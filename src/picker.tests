@@ -16,3 +16,7 @@ test "a whole name comes before a longer one that contains it" {
   an = meeting.add_person("An")
   expect choices(meeting, "an") == [:known(an), :known(ann)]
 }
+
+test "a digit key that's held down doesn't offer someone new" {
+  expect choices(forum(), "2".repeat(20)).is_empty()
+}
