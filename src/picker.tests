@@ -20,3 +20,9 @@ test "a whole name comes before a longer one that contains it" {
 test "a digit key that's held down doesn't offer someone new" {
   expect choices(forum(), "2".repeat(20)).is_empty()
 }
+
+test "digits of any length mean the person with that number, or nobody" {
+  (first, length) = (each("0", "1", "9", "９"), each(0..=40))
+  found = choices(forum(), "{first.repeat(length)}{each("2", "２")}")
+  expect if first == "0" or length == 0 { found == [:known(bo)] } else { found.is_empty() }
+}
