@@ -1,6 +1,6 @@
 // Finds who raised a hand, from the few characters that the facilitator has time to type.
 import ./meeting { Meeting, PersonId }
-import ./words { Label, label, name_key, tidy, whole_number }
+import ./words { Label, is_digits, label, name_key, tidy, whole_number }
 
 pub type Choice = known(PersonId) | newcomer(Label)
 
@@ -8,7 +8,8 @@ pub type Choice = known(PersonId) | newcomer(Label)
 // saves switching to an input method for the name.
 pub fn choices(meeting: Meeting, typed: Str) -> List<Choice> {
   name = tidy(typed)
-  if whole_number(name) is some(number) {
+  if is_digits(name) {
+    number = whole_number(name) else return []
     return if 1 <= number <= meeting.people.size { [:known(number - 1)] } else { [] }
   }
 

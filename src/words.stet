@@ -36,6 +36,12 @@ pub fn whole_number(typed: Str) -> Size? { Size.of(try unicode.nfkc(tidy(typed))
 
 expect whole_number(" 12") == 12 and whole_number("１２") == 12 and whole_number("-1") is none
 
+// This is true even of a number that's too large for `whole_number`.
+pub fn is_digits(typed: Str) -> Bool {
+  plain = unicode.nfkc(tidy(typed))
+  not plain.is_empty() and plain.bytes.all(byte => byte.is_digit())
+}
+
 pub fn minutes(seconds: Int) -> Text { "{seconds / 60}:{(seconds % 60).zero_pad(2)}" }
 
 expect minutes(0) == "0:00" and minutes(65) == "1:05" and minutes(7200) == "120:00"
