@@ -294,6 +294,20 @@ test "a file that breaks the meeting's rules is refused and left alone" with sce
   })
 }
 
+test "a file that gives two people the same place in line is refused" with scenarios {
+  on_machine(() => {
+    process = meeting_under_way()
+    process.type_text("pCy\rq")
+    expect process.wait_for_exit(5s) == 0
+
+    write_file(
+      "forum/meeting.json",
+      json.encode(saved_meeting()).replace(`"ticket":3`, `"ticket":2`),
+    )
+    expect run_command("forum").stderr.contains("doesn't hold a valid meeting")
+  })
+}
+
 test "someone else's record.md isn't replaced" with scenarios {
   on_machine(() => {
     write_file("forum/record.md", "Last year")
