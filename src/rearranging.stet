@@ -69,6 +69,7 @@ pub fn Outline.move_thread(edit self, top: RequestId, under: Item) {
 pub fn Outline.merge_threads(edit self, top: RequestId, into: RequestId) {
   require top < @places.size, into < @places.size
   claim @places.size == old @places.size and @topics == old @topics
+  claim fails == (old self).descends(into, top)
   claim if succeeds {
     every id, before in old @places {
       @places[id].parent == (if id == top or before.parent == top { into } else { before.parent })
@@ -100,6 +101,9 @@ pub fn Outline.move_topic(edit self, from: TopicId, to: TopicId) {
   require from < @topics.size, to < @topics.size
   claim @places.size == old @places.size and @topics[to] == (old @topics)[from]
 
+  // The others keep their order, even those with no requests.
+  claim @topics[..to] + @topics[to + 1..] == (old @topics)[..from] + (old @topics)[from + 1..]
+
   // Every request is still under the topic that it was, so no time goes to another.
   claim every id, before in old @places {
     @topics[@places[id].topic] == (old @topics)[before.topic]
@@ -118,6 +122,15 @@ fn after_move(topic: TopicId, from: TopicId, to: TopicId) -> TopicId {
 pub fn Outline.merge_topics(edit self, from: TopicId, into: TopicId) -> TopicId {
   require from < @topics.size, into < @topics.size
   claim @places.size == old @places.size and fails == (from == into)
+
+  // No other topic is lost, even one with no requests.
+  claim if succeeds {
+    @topics.size == old @topics.size - 1 and every topic, before in old @topics {
+      topic == from
+        or topic == into
+        or @topics[if topic > from { topic - 1 } else { topic }] == before
+    }
+  }
 
   // The merged topic gets the requests of those two, and the others keep theirs.
   claim if succeeds {
