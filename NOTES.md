@@ -8,6 +8,9 @@
   their count, and their waiting time goes on growing.
 - **May the facilitator go past the limit?** Taken as yes, after a warning, since the spec limits
   only what the program proposes.
+- **Must keys be read while the disk hangs?** Taken as no. If it hangs for a minute, so does the
+  screen, and that minute goes to whoever had the floor, even if Space was pressed. Saving in the
+  background would avoid that.
 
 ## Rules that must always hold
 1. Parking my thread and bringing it back never erases my waiting time, or my place in line.
@@ -31,6 +34,7 @@
 - While the timer is on hold or nobody has the floor, no second is timed, but everyone's wait grows.
 - No time passes while the program is closed. A turn that was under way comes back on hold. A kill
   or a power cut loses what happened since the last save, which is about a second.
+- No time passes while Ctrl-Z has suspended the program either, but the timer isn't put on hold.
 - Speaking time goes with its thread when that's moved or merged to another topic.
 - Merging a thread puts its first request, and the direct replies to it, directly under the other
   request. No hand is lowered, even if one person now has two there.
