@@ -181,6 +181,22 @@ test "whatever takes the folder's name is left alone, and the facilitator is tol
   })
 }
 
+test "so is a folder that takes the name in the middle of a slow save" with scenarios {
+  on_machine(() => {
+    _first = meeting_under_way()
+    write_file("other/record.md", "Last year")
+    set_disk_fault(:slow(1s))
+    _ = tasks.sleep(1s * each(1..=8))
+    main_host().run_function(() => {
+      io.rename("forum", "elsewhere", durable: false)
+      io.rename("other", "forum", durable: false)
+    })
+
+    _ = tasks.sleep(15s)
+    expect files_in("forum") == [none, "Last year"]
+  })
+}
+
 // A copy stands for a drive that's been pulled out and put back.
 test "once its folder is back, or an empty one is there, the meeting is saved and locked again"
     with scenarios {
@@ -198,6 +214,20 @@ test "once its folder is back, or an empty one is there, the meeting is saved an
     expect becomes_true(2s, () => not screen(process).contains("Not saved"))
     expect saved_meeting().people.size == 3 and saved_record().contains("- Cy: waited")
     expect run_command("forum").stderr.contains("already open")
+  })
+}
+
+test "a resumed meeting knows a copy of its folder, even before its first save" with scenarios {
+  on_machine(() => {
+    process = meeting_under_way()
+    process.type_text("q")
+    expect process.wait_for_exit(5s) == 0
+
+    resumed = open()
+    take_folder_away(:removed)
+    main_host().run_function(() => io.rename("elsewhere", "forum"))
+    resumed.type_text("pCy\rq")
+    expect resumed.wait_for_exit(5s) == 0 and saved_meeting().people.size == 3
   })
 }
 
