@@ -99,7 +99,7 @@ pub type Meeting {
   }
 
   // Of any two people with a hand up, one is ahead, so neither can go first without that counting.
-  // allow(slow-guard): It's tested once, at the start, and a long meeting has a few hundred requests.
+  // allow(slow-guard): Only reading a file tests it, and a long meeting has a few hundred requests.
   claim every one in @requests {
     every other in @requests {
       if one.state is :raised and other.state is :raised and one.person != other.person {
