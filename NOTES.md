@@ -1,17 +1,5 @@
 # Notes
 
-## Open questions
-- **What is "passing over"?** Taken as: someone who joined the line later gets the floor first. If
-  every turn by somebody else counted, no order could keep a limit of 3 with thirty hands up.
-- **Is someone passed over while all their hands are parked?** Taken as no, or the limit would force
-  the program to propose a thread that the facilitator has set aside. They keep their place and
-  their count, and their waiting time goes on growing.
-- **May the facilitator go past the limit?** Taken as yes, after a warning, since the spec limits
-  only what the program proposes.
-- **Must keys be read while the disk hangs?** Taken as no. If it hangs for a minute, so does the
-  screen, and that minute goes to whoever had the floor, even if Space was pressed. Saving in the
-  background would avoid that.
-
 ## Rules that must always hold
 1. Parking my thread and bringing it back never erases my waiting time, or my place in line.
 2. The program never proposes passing me over more than the agreed number of times.
@@ -21,11 +9,16 @@
 6. The record names everyone who hasn't been heard, and nobody who has.
 7. If the program stops, the meeting carries on from where it was saved.
 8. The facilitator is warned before passing me over beyond the limit, even if I'm already past it.
+   The warning names everyone who would be wronged, and only `y` gives the floor.
 9. Undo takes back one action, and never an earlier one along with it.
 10. Only a key for the floor, or undo or redo, starts or stops the timing of my turn.
 11. My meeting isn't replaced by another that was opened under the same folder name.
 
 ## Other rules that a user would notice
+- Passing over means that someone who joined the line later gets the floor first.
+- Someone whose hands are all parked isn't passed over. They keep their place and their count, and
+  their waiting time goes on growing.
+- The facilitator may go past the limit after a warning.
 - Someone with several hands up has one place in line. They go to the back after each turn, and the
   wait that the score uses starts again. Each hand's own wait, in the outline, carries on.
 - Lowering your last hand takes you out of the line.
