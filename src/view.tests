@@ -1,6 +1,6 @@
 import extra/tui
 import ./desk { Desk, down, escape, up }
-import ./samples { ann, bo, buses, forum }
+import ./samples { ann, bo, buses, cy, forum }
 
 fn screen_after(keys: Str) -> Text {
   var desk = Desk.new()
@@ -98,6 +98,57 @@ test "the warning comes again for someone who is already past the limit" {
   expect desk.press("l0\rp1\rp2\rp3\r{down}{down}\ry").contains("1/0")
   expect desk.press("{down}\r").contains("past the agreed limit for Ann.")
   expect desk.app.meeting.speaking() == 1
+}
+
+// The limit is 0, and Cy has been called ahead of Ann and Bo.
+fn desk_at_warning() -> Desk {
+  var desk = Desk.new()
+  _ = desk.press("l0\rp1\rp2\rp3\r{down}{down}{down}\r")
+  desk
+}
+
+test "Space, n and Enter leave the warning open, and y gives the floor" {
+  var desk = desk_at_warning()
+  for key in [" ", "n", "\r"] {
+    screen = desk.press(key)
+    expect screen.contains("Call Cy anyway?") and screen.count("0/0") == 3
+    expect desk.app.meeting.speaking() is none
+  }
+
+  expect desk.press("y").count("1/0") == 2 and desk.app.meeting.is_speaking(cy)
+  expect desk.app.meeting.people.map(person => person.passes) == [1, 1, 0, 0]
+}
+
+test "nothing but y says yes to the warning" {
+  warned = desk_at_warning()
+  for byte in 0..128 {
+    var desk = copy warned
+    _ = desk.press("{Char(u8(byte))}")
+    expect (desk.app.meeting != warned.app.meeting) == (byte == 'y')
+  }
+
+  for event in warned.session.active_events() {
+    expect (meeting_after(warned, event) != warned.app.meeting) == (event is :key(:char('y'), _))
+  }
+}
+
+test "the warning names both of the people who would be wronged" {
+  var desk = desk_at_warning()
+  expect desk.press("").contains("That goes past the agreed limit for Ann, Bo.")
+}
+
+test "the warning has room to name everyone in a line of thirty" {
+  var meeting = forum()
+  meeting.set_pass_limit(0)
+  names = List.filled_by(29, number => "Participant{number + 1}")
+  for name in names {
+    _ = meeting.raise_hand(meeting.add_person(name), :point, buses)
+  }
+
+  // A name is followed by a comma or a period only in the warning.
+  var desk = Desk.new(meeting)
+  screen = desk.press("pAnn\r\x1b[F{up}\r")
+  expect names.all(name => screen.contains("{name},") or screen.contains("{name}."))
 }
 
 test "Space calls the proposal even while another hand is selected" {
