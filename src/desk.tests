@@ -1,5 +1,6 @@
 // The facilitator's screen and keyboard. A Session runs the view with no terminal.
 import extra/term_ui as ui
+import extra/tui
 import ./app { App }
 import ./meeting { Meeting }
 import ./samples { forum }
@@ -20,8 +21,14 @@ pub fn Desk.new(take meeting: Meeting = forum()) -> Desk {
 // Types the keys, and returns the text on the screen.
 pub fn Desk.press(edit self, keys: Str) -> Text {
   @session.send_keys(keys, uses_alt: false)
-  frame = @session.render((edit provider) => with ui.View = edit provider { view.show(edit @app) })
-  frame.text()
+  @draw().text()
+}
+
+// Returns the highlighted row of the list that has the focus, with single spaces in it.
+pub fn Desk.highlighted(edit self) -> Text { ui.highlighted_text(@draw()).words().list().join(" ") }
+
+fn Desk.draw(edit self) -> tui.Frame {
+  @session.render((edit provider) => with ui.View = edit provider { view.show(edit @app) })
 }
 
 pub fn Desk.wait(edit self, time: Duration) -> Text {
