@@ -1,5 +1,5 @@
 // The highlight stays on the person or the topic that the facilitator put it on.
-import ./desk { Desk, down }
+import ./desk { Desk, down, escape, up }
 import ./meeting { Meeting }
 import ./roster { add_people }
 
@@ -34,4 +34,101 @@ test "Ann stays highlighted when Space gives her the floor" {
   expect desk.highlighted() == "1 Ann -"
   _ = desk.press("e")
   expect desk.app.form.text == "Ann"
+}
+
+// What the facilitator can do without leaving the list of people. A number is a person or a time.
+type Step =
+  | arrow(is_down: Bool)
+  | wait(u8)
+  | wait_in_a_box(u8)
+  | raise(u8)
+  | add_person
+  | space
+  | end_turn
+  | undo
+  | redo
+
+fn Desk.highlighted_name(edit self) -> Text {
+  @highlighted().words().get(1) else panic("someone is highlighted")
+}
+
+fn Desk.expect_steady_person(edit self, step: Step) {
+  var expected = @highlighted_name()
+  match step {
+    :arrow(is_down) => {
+      names = people_on(@press(if is_down { down } else { up }))
+      row = names.find(expected) else panic("they're in the list")
+      expected = names[(row + if is_down { 1 } else { -1 }).clamp(0, names.size - 1)]
+    }
+    :wait(seconds) => _ = @wait(1s * seconds)
+    :wait_in_a_box(seconds) => {
+      _ = @press(["e", "a", "t", "p", "l", "?"][seconds % 6])
+      _ = @wait(1s * seconds)
+      _ = @press(escape)
+    }
+    :raise(who) => _ = @press("p{who % @app.meeting.people.size + 1}\r{escape}")
+    :add_person => _ = @press("aGuest{@app.meeting.people.size}\r")
+    :space => _ = @press(" ")
+    :end_turn => _ = @press("s")
+    :undo => _ = @press("u")
+    :redo => _ = @press("U")
+  }
+
+  names = people_on(@press(""))
+  if not names.has(expected) {
+    expected = if @app.meeting.latest is some(id) { @app.meeting.name_on(id) } else { names[0] }
+  }
+
+  expect @highlighted_name() == expected
+  _ = @press("e")
+  expect @app.form.text == expected
+  _ = @press(escape)
+}
+
+fn desk_among_the_people() -> Desk {
+  var desk = Desk.new()
+  desk.session.resize((100, 60))
+  _ = desk.press("p2\rp3\r\t")
+  desk
+}
+
+type Steps = List<Step> where it.size <= 30
+
+test "among the people, only the arrows move the highlight off someone who's there" (steps: Steps) {
+  set_time_limit(120s)
+  var desk = desk_among_the_people()
+  for step in steps { desk.expect_steady_person(step) }
+}
+
+test "if undo removes the highlighted person, it goes to the latest speaker, or else to the top" {
+  (keys, name) = each(("", "Ann"), ("p2\r ", "Bo"), ("p2\r s", "Bo"))
+  var desk = desk_after("tBuses\r{keys}aEve\r\t{down}{down}{down}")
+  expect desk.highlighted_name() == "Eve"
+  _ = desk.press("u")
+  expect desk.highlighted_name() == name
+  _ = desk.press("U")
+  expect desk.highlighted_name() == name
+}
+
+test "a click chooses a person, and a click on the outline lets go of them" {
+  var desk = desk_after("tBuses\rp1\rp2\r")
+  _ = desk.press("\x1b[<0;55;9M\x1b[<0;55;9m")
+  expect desk.highlighted_name() == "Bo"
+  expect people_on(desk.press(" "))[0] == "Bo" and desk.highlighted_name() == "Bo"
+
+  expect people_on(desk.press("\x1b[<0;5;7M\x1b[<0;5;7mu"))[0] == "Ann"
+  _ = desk.press("\t")
+  expect desk.highlighted_name() == "Ann"
+}
+
+test "from the outline, the list of people stays at the front of the line" {
+  var meeting = Meeting.new()
+  topic = meeting.add_topic("Buses")
+  for number in 1..=30 {
+    _ = meeting.raise_hand(meeting.add_person("P{number}"), :point, :topic(topic))
+  }
+
+  var desk = Desk.new(meeting)
+  _ = desk.press(each("", "\t\t", "\t{down}e\r\t", "\tm{escape}"))
+  for next in 2..=5 { expect people_on(desk.press(" "))[0] == "P{next}" }
 }
