@@ -13,6 +13,8 @@
 9. Undo takes back one action, and never an earlier one along with it.
 10. Only a key for the floor, or undo or redo, starts or stops the timing of my turn.
 11. My meeting isn't replaced by another that was opened under the same folder name.
+12. Neither passing time, a change of speaker, undo nor redo moves my highlight off a person who is
+    still there, from when I enter the list of people until I return to the outline.
 
 ## Other rules that a user would notice
 - Passing over means that someone who joined the line later gets the floor first.
@@ -41,6 +43,10 @@
 - Two people can't have the same name. Case, invisible characters and forms such as full-width
   letters make no difference. A roster that repeats a name is refused.
 - In the box that asks whose hand it is, digits alone always mean a person's number.
+- If undo removes what's highlighted, in either list, the highlight goes to whoever has the floor or
+  had it last. If nobody has had it, it goes to the top.
+- While the facilitator works in the outline, the list of people follows nobody. Its highlight stays
+  at the position where it was left.
 - While a person is highlighted in the list of people, Enter, `x` and `k` only say to press Tab.
 - `--people` and `--max-passes` only set up a new meeting. A saved one keeps its own, and says so.
 - If a save fails, the meeting goes on under a warning. If the last one fails, the record is printed

@@ -33,6 +33,8 @@ pub type App {
   pub selected: Item?,
   pub hides_finished: Bool = false,
   pub people_row: Size = 0,
+  // Whom that row follows. This is none while the facilitator works in the outline.
+  pub highlighted_person: PersonId? = none,
   pub carried: Carried? = none,
   pub dialog: Dialog? = none,
   pub form: Form = Form {},
@@ -352,6 +354,11 @@ pub fn App.redo(edit self) {
 // The rows that were selected or picked up may no longer exist.
 fn App.after_restoring(edit self, notice: Str) {
   if not (@selected is some(item) and @meeting.outline.has(item)) { @selected = home_row(@meeting) }
+  if @highlighted_person is some(person) and person >= @meeting.people.size {
+    @highlighted_person = @meeting.latest.map(id => @meeting.requests[id].person)
+    @people_row = 0
+  }
+
   @carried = none
   @notice = notice
 }

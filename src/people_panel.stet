@@ -17,9 +17,13 @@ fn people_panel(edit app: App) {
       "people",
       people_columns,
       people.size,
-      app.people_row,
+      people.find_where(person => person == app.highlighted_person) else app.people_row,
       (row, column) => person_cell(app.meeting, people[row], column),
     )
+
+    // While a box is open, neither list has the focus, and this stays as it was.
+    if ui.has_focus("people") { app.highlighted_person = people.get(app.people_row) }
+    if ui.has_focus("outline") { app.highlighted_person = none }
 
     if people.get(app.people_row) is some(person) and ui.is_pressed(:char('e')) {
       app.open(:rename(person), app.meeting.people[person].name)
