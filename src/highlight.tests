@@ -132,3 +132,23 @@ test "from the outline, the list of people stays at the front of the line" {
   _ = desk.press(each("", "\t\t", "\t{down}e\r\t", "\tm{escape}"))
   for next in 2..=5 { expect people_on(desk.press(" "))[0] == "P{next}" }
 }
+
+const three_topics = "tBuses\rtParks\rtBudget\r"
+
+fn Desk.titles(self) -> List<Text> { @app.meeting.outline.topics.map(topic => "{topic.title}") }
+
+test "Budget stays highlighted when its move is undone and redone" {
+  var desk = desk_after("{three_topics}m{up}{up}\ru")
+  expect desk.titles() == ["Buses", "Parks", "Budget"] and desk.highlighted() == "Budget 0:00"
+  _ = desk.press("U")
+  expect desk.titles() == ["Budget", "Buses", "Parks"] and desk.highlighted() == "Budget 0:00"
+  expect desk.press("uk").contains("Parked the topic Budget.")
+  expect desk.app.meeting.outline.topics.map(topic => topic.is_parked) == [false, false, true]
+}
+
+test "Budget is highlighted when a merge into it is undone" {
+  var desk = desk_after("{three_topics}{up}{up}g{down}{down}\r")
+  expect desk.highlighted() == "Budget + Buses 0:00"
+  _ = desk.press("u")
+  expect desk.highlighted() == "Budget 0:00"
+}
