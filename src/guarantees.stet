@@ -1,7 +1,7 @@
 // Rules that span several calls. Nothing runs these, and they're here to be proved.
-import ./app { App }
+import ./app { App, Carried }
 import ./meeting { Meeting, PersonId }
-import ./outline { Item }
+import ./outline { Item, Rearrangement, TopicId }
 import ./proposal { propose }
 import ./words { Seconds }
 
@@ -58,5 +58,39 @@ pub fn undo_takes_back_one_action(before: App, after: App, elapsed: Duration) ->
       and undone.meeting.clock == later.meeting.clock
       and redone.meeting.is_later_than(after.meeting)
       and redone.meeting.clock == later.meeting.clock
+  )
+}
+
+// Whichever topic is selected after topics are moved or merged, undo keeps the selection on it, and
+// so does redo. A merged topic counts as the one that was merged into.
+pub fn undo_keeps_the_topic(
+  before: App,
+  how: Rearrangement,
+  from: TopicId,
+  chosen: TopicId,
+) -> ProofOnly<Bool> {
+  proved require before.history.is_up_to_date(before.meeting)
+  require from < before.meeting.outline.topics.size
+  require before.selected is some(target) and before.meeting.outline.has(target)
+  require how is :move or (before.selected is some(:topic(into)) and into != from)
+  claim result
+
+  var after = copy before
+  after.put_down(Carried { how, item: :topic(from) })
+  if chosen >= after.meeting.outline.topics.size { return proof_only(true) }
+  is_the_merged_one = how is :merge and after.selected == :topic(chosen)
+  after.selected = :topic(chosen)
+  var undone = copy after
+  undone.undo()
+  var redone = copy undone
+  redone.redo()
+  proof_only(
+    redone.selected == after.selected
+      and if is_the_merged_one {
+        undone.selected == before.selected
+      } else {
+        undone.selected is some(:topic(topic))
+          and undone.meeting.outline.topics[topic] == after.meeting.outline.topics[chosen]
+      }
   )
 }

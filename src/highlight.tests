@@ -152,3 +152,11 @@ test "Budget is highlighted when a merge into it is undone" {
   _ = desk.press("u")
   expect desk.highlighted() == "Budget 0:00"
 }
+
+test "if undo removes the highlighted topic, it goes to the latest speaker, or else to the top" {
+  (keys, row) = each(("", "Buses 0:00"), ("p2\r ", "• Bo speaking 0:00"))
+  var desk = desk_after("tBuses\rtParks\r{keys}tBudget\ru")
+  expect desk.highlighted() == row
+  _ = desk.press("U")
+  expect desk.highlighted() == row
+}

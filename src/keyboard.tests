@@ -151,10 +151,28 @@ fn Room.press(edit self, key: Key) {
 
   expect @desk.app.meeting == @pair.real
   @pair.expect_agreement()
+  if key is not :select(_) | :space | :enter(_) | :carry(_, _) { @expect_still_on(item, model) }
   screen = @desk.press("")
   @expect_true_floor(screen)
   @expect_true_outline(screen)
   @expect_true_people(screen)
+}
+
+// A topic is known by its title's first letter, which in a merged one is the one it was merged
+// into.
+fn Room.expect_still_on(self, item: Item, earlier: Model) {
+  model = @pair.model
+  expected: Item = match item {
+    :topic(position) => {
+      letter = earlier.titles[earlier.agenda[position]].first_bytes(1)
+      now = model.agenda.find_where(topic => model.titles[topic].contains(letter))
+      :topic(now else panic("every letter is in a title"))
+    }
+    :request(hand) if hand < model.hands.size => item
+    :request(_) => if model.latest is some(hand) { :request(hand) } else { :topic(0) }
+  }
+
+  expect @selected() == expected
 }
 
 // There's a warning just when someone would be wronged, and it names them all.
@@ -296,6 +314,18 @@ test "any few keys do what the model does" (keys: Keys) {
   var room = Room.new()
   for key in keys { room.press(key) }
   room.pair.expect_true_record()
+}
+
+test "undo and redo keep to the selected topic, through any two moves or merges" {
+  set_time_limit(120s)
+  var room = Room.new()
+  room.press(:select(each(0, 1, 2)))
+  room.press(:carry(each(Rearrangement.all), each(0, 1, 2)))
+  room.press(:carry(each(Rearrangement.all), 0))
+  pick = each(0, 1, 2)
+  for key in [Key.select(u8(pick)), :undo, :undo, :select(u8(pick)), :redo, :redo] {
+    room.press(key)
+  }
 }
 
 // Generated keys seldom bring anyone to the limit, so this draws them in a meeting's proportions.
