@@ -13,8 +13,9 @@
 9. Undo takes back one action, and never an earlier one along with it.
 10. Only a key for the floor, or undo or redo, starts or stops the timing of my turn.
 11. My meeting isn't replaced by another that was opened under the same folder name.
-12. Neither passing time, a change of speaker, undo nor redo moves my highlight off a person who is
-    still there, from when I enter the list of people until I return to the outline.
+12. Neither passing time, a change of speaker, undo nor redo moves my highlight from one person or
+    topic to another while the first is still there. For a person, that lasts from when I enter
+    their list until I return to the outline. The outline's highlight goes to a hand that's called.
 
 ## Other rules that a user would notice
 - Passing over means that someone who joined the line later gets the floor first.
@@ -45,6 +46,8 @@
 - In the box that asks whose hand it is, digits alone always mean a person's number.
 - If undo removes what's highlighted, in either list, the highlight goes to whoever has the floor or
   had it last. If nobody has had it, it goes to the top.
+- For the highlight, a merged topic counts as the one that was merged into. Redoing a merge takes the
+  highlight from either topic to the merged one, so redo never removes what's highlighted.
 - While the facilitator works in the outline, the list of people follows nobody. Its highlight stays
   at the position where it was left.
 - While a person is highlighted in the list of people, Enter, `x` and `k` only say to press Tab.

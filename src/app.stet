@@ -1,7 +1,7 @@
 // The state of the interface, and what the facilitator can do to it. There are no ports here.
 import ./history { History }
 import ./meeting { Kind, Meeting, Person, PersonId, Request }
-import ./outline { IntoItself, Item, Mismatched, Rearrangement, RequestId, TopicId }
+import ./outline { IntoItself, Item, Mismatched, Rearrangement, Renumbering, RequestId, TopicId }
 import ./picker { Choice }
 import ./proposal { keeps_the_limit, propose, wronged_by }
 import ./words { Label, Seconds, label, minutes, tidy, whole_number }
@@ -321,6 +321,7 @@ pub fn App.pick_up(edit self, how: Rearrangement) {
 pub fn App.put_down(edit self, carried: Carried) {
   target = @selected else panic("there's a selection while there's a topic")
   (what, destination) = (@describe(carried.item), @describe(target))
+  renumbering = @meeting.outline.renumbering(carried.how, carried.item, target)
   @selected = @meeting.rearrange(carried.how, carried.item, target) catch e {
     return @refuse(match e {
       IntoItself(_) => "It can't go inside itself. Choose another row."
@@ -329,10 +330,12 @@ pub fn App.put_down(edit self, carried: Carried) {
   }
 
   @carried = none
-  @finish(match carried.how {
+  notice = match carried.how {
     :move => "Moved {what} to {destination}."
     :merge => "Merged {what} into {destination}."
-  })
+  }
+
+  @finish(notice, renumbering)
 }
 
 pub fn App.set_pass_limit(edit self) {
@@ -342,12 +345,21 @@ pub fn App.set_pass_limit(edit self) {
 }
 
 pub fn App.undo(edit self) {
+  renumbering = @history.renumbering()
   action = @history.undo(edit @meeting) else return @refuse("There's nothing to undo.")
+  if renumbering is some(change) and @selected is some(:topic(topic)) {
+    @selected = :topic(change.back(topic))
+  }
+
   @after_restoring("Undone: {action}")
 }
 
 pub fn App.redo(edit self) {
   action = @history.redo(edit @meeting) else return @refuse("There's nothing to redo.")
+  if @history.renumbering() is some(change) and @selected is some(:topic(topic)) {
+    @selected = :topic(change.forward(topic))
+  }
+
   @after_restoring("Redone: {action}")
 }
 
@@ -376,8 +388,8 @@ fn App.selected_hand(self) -> RequestId? {
 
 // Every change to the meeting, apart from time passing, has to end with this, for undo to know of
 // it.
-fn App.finish(edit self, notice: Str) {
-  @history.add(@meeting, notice)
+fn App.finish(edit self, notice: Str, renumbering: Renumbering? = none) {
+  @history.add(@meeting, notice, renumbering)
   @dialog = none
   @notice = notice
 }

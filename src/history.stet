@@ -1,12 +1,13 @@
 // Undo and redo. The clock never goes back: undoing an action gives the meeting that there would be
 // now without it, so the seconds since then go to whoever would have had the floor.
 import ./meeting { Meeting }
+import ./outline { Renumbering }
 
 // Each step keeps a whole meeting, so this bounds the memory that a long one takes.
 const max_steps = 100
 
 // The meeting just after an action. Only time passes between one version and the next action.
-type Version { meeting: Frozen<Meeting>, action: Text }
+type Version { meeting: Frozen<Meeting>, action: Text, renumbering: Renumbering? = none }
 
 pub type History { versions: List<Version>, current: Size = 0 }
   claim @current < @versions.size
@@ -34,14 +35,17 @@ pub fn History.new(start: Meeting) -> History {
   History { versions: [Version { meeting: Frozen.of(start), action: "" }] }
 }
 
-pub fn History.add(edit self, meeting: Meeting, action: Str) {
+pub fn History.add(edit self, meeting: Meeting, action: Str, renumbering: Renumbering? = none) {
   claim @is_a_step_after(old self, meeting)
 
   @versions.truncate(@current + 1)
-  @versions.push(Version { meeting: Frozen.of(meeting), action })
+  @versions.push(Version { meeting: Frozen.of(meeting), action, renumbering })
   if @versions.size > max_steps + 1 { _ = @versions.remove(0) }
   @current = @versions.size - 1
 }
+
+// What the latest action that's in effect did to the topics' ids.
+pub fn History.renumbering(self) -> Renumbering? { @versions[@current].renumbering }
 
 // Returns the action that was undone, or none if there isn't one.
 pub fn History.undo(edit self, edit meeting: Meeting) -> Text? {

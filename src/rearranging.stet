@@ -185,3 +185,26 @@ pub fn Outline.rearrange(edit self, how: Rearrangement, item: Item, target: Item
     (:merge, _, _) => fail Mismatched {}
   }
 }
+
+// A move or a merge of topics, which changes their ids. This says how to follow a topic across it.
+pub data Renumbering { how: Rearrangement, from: TopicId, to: TopicId }
+
+// Says what `rearrange` does to the ids if it succeeds. Rearranging a thread changes none.
+pub fn Outline.renumbering(self, how: Rearrangement, item: Item, target: Item) -> Renumbering? {
+  if item is :topic(from) { Renumbering { how, from, to: @topic_of(target) } } else { none }
+}
+
+pub fn Renumbering.forward(self, topic: TopicId) -> TopicId {
+  match @how {
+    :move => after_move(topic, @from, @to)
+    :merge => after_merge(topic, @from, @to)
+  }
+}
+
+// A merged topic counts as the one that was merged into.
+pub fn Renumbering.back(self, topic: TopicId) -> TopicId {
+  match @how {
+    :move => after_move(topic, @to, @from)
+    :merge => if topic >= @from { topic + 1 } else { topic }
+  }
+}
