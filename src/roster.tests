@@ -13,3 +13,30 @@ test "a carriage return alone ends a line" {
   expect read("Ann\rBo\r\nCy\n") == (["Ann", "Bo", "Cy"], none)
   expect read("Ann\r\nBo\r\rann\r").1 == repeat_at(4)
 }
+
+table Ending | text: Str {
+  cr         | "\r"
+  lf         | "\n"
+  crlf       | "\r\n"
+}
+
+data Line { is_blank: Bool, ending: Ending }
+
+test "any mix of endings gives a person for each name, and a refusal's true line" (
+  lines: List<Line>,
+) {
+  var roster = "", names = List<Text>()
+  for index, line in lines {
+    if not line.is_blank {
+      names.push("Guest {index}")
+      roster.add("Guest {index}")
+    } else if roster.ends_with("\r") and line.ending is :lf {
+      roster.add(" ")  // Otherwise the two endings would be one CRLF.
+    }
+
+    roster.add(line.ending.text)
+  }
+
+  expect read(roster) == (names, none)
+  if names.first() is some(name) { expect read(roster + name).1 == repeat_at(lines.size + 1) }
+}
