@@ -43,6 +43,7 @@
   past the start of this run.
 - Two people can't have the same name. Case, invisible characters and forms such as full-width
   letters make no difference. A roster that repeats a name is refused.
+- In a roster, CR, LF and CRLF each end one line, even when they're mixed.
 - In the box that asks whose hand it is, digits alone always mean a person's number.
 - If undo removes what's highlighted, in either list, the highlight goes to whoever has the floor or
   had it last. If nobody has had it, it goes to the top.

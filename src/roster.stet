@@ -6,7 +6,8 @@ import ./words { label }
 // Adds a person for each line that isn't blank. Two people often do share a name, so a repeat is
 // refused, since skipping it would leave one of them out of the record.
 pub fn add_people(edit meeting: Meeting, roster: Str) {
-  for index, line in roster.trim_prefix("\u{feff}").lines() {
+  text = roster.trim_prefix("\u{feff}").replace("\r\n", "\n").replace("\r", "\n")
+  for index, line in text.lines() {
     name = label(line) else continue
     _ = meeting.add_person(name) catch _ {
       fail error.other("line {index + 1} of --people repeats a name, so tell the two apart")
