@@ -1,3 +1,4 @@
+import ./roster { add_people }
 import ./samples { ann, bo, buses, cy, di, forum, parks }
 
 test "the record of a short meeting" {
@@ -83,4 +84,22 @@ test "a name isn't read as markup" {
   var meeting = Meeting.new()
   _ = meeting.add_person("<b>*Eve*")
   expect write(meeting).contains(`- \<b\>\*Eve\*: didn't ask`)
+}
+
+// *Ann* and - Bo have each spoken on Buses for 2 seconds, and - Bo has another hand up.
+fn meeting_with_odd_names() -> Meeting {
+  var meeting = Meeting.new()
+  add_people(edit meeting, "*Ann*\n- Bo")
+  _ = meeting.add_topic("Buses")
+  for person in [ann, bo] {
+    meeting.give_floor(meeting.raise_hand(person, :point, buses))
+    meeting.advance(2)
+  }
+
+  _ = meeting.raise_hand(bo, :point, buses)
+  meeting
+}
+
+test "nor is a speaker's" {
+  expect write(meeting_with_odd_names()).lines().has(`- \*Ann\*: 0:02 in 1 turn`)
 }
