@@ -1,3 +1,4 @@
+import ./markdown { items_under }
 import ./roster { add_people }
 import ./samples { ann, bo, buses, cy, di, forum, parks }
 
@@ -102,4 +103,24 @@ fn meeting_with_odd_names() -> Meeting {
 
 test "nor is a speaker's" {
   expect write(meeting_with_odd_names()).lines().has(`- \*Ann\*: 0:02 in 1 turn`)
+}
+
+test "a name or a title isn't read as a list or a rule" {
+  names: List<Text> = ["1. Ann", "- Bo", "+ Cy", "2) Di", "Mei-ling", "St. John"]
+  var meeting = Meeting.new()
+  add_people(edit meeting, names.join("\n"))
+  _ = meeting.add_topic("3. Budget")
+  _ = meeting.add_topic("---")
+
+  text = write(meeting)
+  expect items_under("Still unheard", text) == names.map(name => "{name}: didn't ask to speak")
+  expect items_under("Topics not reached", text) == ["3. Budget", "---"]
+  expect text.contains("\n- Mei-ling: didn't ask to speak\n- St. John: didn't ask to speak\n")
+}
+
+test "a name that starts with a dash reads as typed in every section" {
+  text = write(meeting_with_odd_names())
+  expect items_under("Topics covered", text).has("- Bo (point), 0:02")
+  expect items_under("Hands still up", text) == ["- Bo (point) on Buses, waited 0:00"]
+  expect items_under("Speaking time", text) == ["*Ann*: 0:02 in 1 turn", "- Bo: 0:02 in 1 turn"]
 }
