@@ -1,6 +1,7 @@
 import ./markdown { items_under }
 import ./roster { add_people }
 import ./samples { ann, bo, buses, cy, di, forum, parks }
+import ./words { Label, label }
 
 test "the record of a short meeting" {
   var meeting = forum()
@@ -123,4 +124,57 @@ test "a name that starts with a dash reads as typed in every section" {
   expect items_under("Topics covered", text).has("- Bo (point), 0:02")
   expect items_under("Hands still up", text) == ["- Bo (point) on Buses, waited 0:00"]
   expect items_under("Speaking time", text) == ["*Ann*: 0:02 in 1 turn", "- Bo: 0:02 in 1 turn"]
+}
+
+// Returns the items of every section, for a meeting with this as its name, its titles and its
+// notes.
+fn items_with(typed: Label, is_heard: Bool) -> List<Text> {
+  var meeting = Meeting.new()
+  person = meeting.add_person(typed) catch _ { panic("there's nobody else") }
+  for _ in 0..3 { _ = meeting.add_topic(typed) }
+  meeting.set_parked(:topic(2), true)
+  point = meeting.raise_hand(person, :point, :topic(0), typed)
+  meeting.give_floor(meeting.raise_hand(person, :reply, :request(point), typed))
+  if is_heard { meeting.advance(2) }
+
+  text = write(meeting)
+  text.lines()
+    .filter_map(line => line.strip_prefix("## "))
+    .flat_map(name => items_under(name, text))
+}
+
+fn expect_as_typed(text: Str) {
+  typed = label(text) else return
+  for is_heard in [false, true] {
+    expect items_with(typed, is_heard)
+      == items_with("Plain", is_heard).map(item => item.replace("Plain", typed))
+  }
+}
+
+test "every short run of marks reads as typed, wherever it is" {
+  marks: List<Text> = ["", " ", "-", "+", "*", "1", ".", ")", "\\", "a"]
+  for a in marks {
+    for b in marks {
+      for c in marks {
+        for d in marks { expect_as_typed(a + b + c + d) }
+      }
+    }
+  }
+
+  for byte in 33..127 {
+    mark = "{Char(u8(byte))}"
+    for text in [mark, mark.repeat(3), "{mark} Bo", "12{mark} Bo", "{mark}Bo{mark}"] {
+      expect_as_typed(text)
+    }
+  }
+}
+
+test "so does any other text" (text: Text) { expect_as_typed(text) }
+
+test "ordinary names and titles gain no backslashes" {
+  text = each("Mei-ling", "St. John", "O'Neil (Jr.)", "3.5% rise", "2027", "+886", "-Bo", "A - B")
+  var meeting = Meeting.new()
+  _ = meeting.add_topic(label(text) else panic("it isn't blank"))
+  add_people(edit meeting, text)
+  expect not write(meeting).has('\\')
 }
