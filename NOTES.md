@@ -16,6 +16,7 @@
 12. Neither passing time, a change of speaker, undo nor redo moves my highlight from one person or
     topic to another while the first is still there. For a person, that lasts from when I enter
     their list until I return to the outline. The outline's highlight goes to a hand that's called.
+13. The record shows every name, title and note as it was typed, when it's rendered as CommonMark.
 
 ## Other rules that a user would notice
 - Passing over means that someone who joined the line later gets the floor first.
@@ -52,6 +53,8 @@
 - While the facilitator works in the outline, the list of people follows nobody. Its highlight stays
   at the position where it was left.
 - While a person is highlighted in the list of people, Enter, `x` and `k` only say to press Tab.
+- In the raw record, a dash, a plus, a period or a bracket such as the one in `2)` gains a backslash
+  only where it would start a list or a rule. So "Mei-ling" and "St. John" have none.
 - `--people` and `--max-passes` only set up a new meeting. A saved one keeps its own, and says so.
 - If a save fails, the meeting goes on under a warning. If the last one fails, the record is printed
   and the exit code is 1.

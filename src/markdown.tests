@@ -6,8 +6,8 @@ const punctuation = ascii_set("!\"#$%&'()*+,-./:;<=>?@[\\]^_`\{|}~")
 // Each of these can start a link, HTML, an entity, code or emphasis.
 const inline_markup = ascii_set("[<&`*_~")
 
-// Returns the text of each item in a section, as it's rendered. An item that would hold anything but
-// a paragraph, such as another list, is "(a block)".
+// Returns the text of each item in a section, as it's rendered. An item that would hold anything
+// but a paragraph, such as another list, is "(a block)".
 pub fn items_under(heading: Str, record: Str) -> List<Text> {
   (_, some(rest)) = record.cut_text("\n## {heading}\n\n") else panic("it has that section")
   rest.cut_text("\n\n").0.lines().filter_map(line => {

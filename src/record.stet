@@ -21,7 +21,7 @@ pub fn write(meeting: Meeting) -> Text {
 
   "# Meeting record\n\n{summary}"
     + section("Topics covered", covered.map(topic => covered_topic(meeting, topic)))
-    + section("Topics not reached", not_reached.map(topic => "- {topic_title(meeting, topic)}\n"))
+    + section("Topics not reached", not_reached.map(topic => bullet(topic_title(meeting, topic))))
     + section("Still unheard", unheard.map(person => unheard_line(meeting, person)))
     + section("Hands still up", hands.map(id => hand_line(meeting, id)))
     + section("Speaking time", speakers.map(person => speaker_line(meeting, person)))
@@ -42,14 +42,14 @@ fn section(title: Str, entries: [Text]) -> Text {
 
 // Lists the topic's turns as they're nested in the outline.
 fn covered_topic(meeting: Meeting, topic: TopicId) -> Text {
-  var text = "- **{topic_title(meeting, topic)}**, {minutes(meeting.time_on(topic))}\n"
+  var text = bullet("**{topic_title(meeting, topic)}**, {minutes(meeting.time_on(topic))}")
   places = meeting.outline.places
   rows = meeting.outline.rows(id => places[id].topic == topic and meeting.requests[id].spoken > 0)
   for item in rows {
     :request(id) = item else continue
     spoken = meeting.requests[id].spoken
     time = if spoken > 0 { minutes(spoken) } else { "didn't speak" }
-    text.add("{"  ".repeat(places[id].depth + 1)}- {request_text(meeting, id)}, {time}\n")
+    text.add("  ".repeat(places[id].depth + 1) + bullet("{request_text(meeting, id)}, {time}"))
   }
 
   text
@@ -65,19 +65,19 @@ fn unheard_line(meeting: Meeting, person: PersonId) -> Text {
     "didn't ask to speak"
   }
 
-  "- {escape(meeting.people[person].name)}: {reason}\n"
+  bullet("{escape(meeting.people[person].name)}: {reason}")
 }
 
 fn hand_line(meeting: Meeting, id: RequestId) -> Text {
   title = escape(meeting.outline.topics[meeting.outline.places[id].topic].title)
   parked = if meeting.is_open(id) { "" } else { ", parked" }
-  "- {request_text(meeting, id)} on {title}, waited {minutes(meeting.hand_wait(id))}{parked}\n"
+  bullet("{request_text(meeting, id)} on {title}, waited {minutes(meeting.hand_wait(id))}{parked}")
 }
 
 fn speaker_line(meeting: Meeting, person: PersonId) -> Text {
   turns = meeting.requests.count(request => request.person == person and request.spoken > 0)
   name = escape(meeting.people[person].name)
-  "- {name}: {minutes(meeting.time_used(person))} in {turns.with_noun("turn", "turns")}\n"
+  bullet("{name}: {minutes(meeting.time_used(person))} in {turns.with_noun("turn", "turns")}")
 }
 
 fn topic_title(meeting: Meeting, id: TopicId) -> Text {
@@ -89,6 +89,22 @@ fn request_text(meeting: Meeting, id: RequestId) -> Text {
   request = meeting.requests[id]
   note = if request.note.is_empty() { "" } else { ": {escape(request.note)}" }
   "{escape(meeting.name_on(id))} ({request.kind.name}{note})"
+}
+
+const digits = ascii_set("0123456789")
+const rule_marks = ascii_set("- ")
+
+// Returns an item of a list, and keeps its start from being read as another list or a rule. Those
+// marks mean nothing elsewhere in a line, so `escape` leaves them for people who read the raw file.
+fn bullet(text: Str) -> Text {
+  (first_word, _) = text.cut(' ')
+  number_end = first_word.skip(0, digits)
+  (number, mark) = (first_word[..number_end], first_word[number_end..])
+  starts_a_list = if number.is_empty() { mark is "-" | "+" } else { mark is "." | ")" }
+
+  // With the item's own dash, two more are enough for a rule.
+  is_a_rule = text.trim_chars(rule_marks).is_empty()
+  if starts_a_list or is_a_rule { "- {number}\\{text[number_end..]}\n" } else { "- {text}\n" }
 }
 
 // Keeps what people typed from being read as emphasis, a link or HTML.
