@@ -35,6 +35,8 @@ pub type App {
   pub people_row: Size = 0,
   // Whom that row follows. This is none while the facilitator works in the outline.
   pub highlighted_person: PersonId? = none,
+  // Whether the row has had to move with them, since the facilitator left the outline.
+  pub has_followed: Bool = false,
   pub carried: Carried? = none,
   pub dialog: Dialog? = none,
   pub form: Form = Form {},

@@ -121,16 +121,34 @@ test "a click chooses a person, and a click on the outline lets go of them" {
   expect desk.highlighted_name() == "Ann"
 }
 
-test "from the outline, the list of people stays at the front of the line" {
+fn desk_with_thirty_in_line() -> Desk {
   var meeting = Meeting.new()
   topic = meeting.add_topic("Buses")
   for number in 1..=30 {
     _ = meeting.raise_hand(meeting.add_person("P{number}"), :point, :topic(topic))
   }
 
-  var desk = Desk.new(meeting)
+  Desk.new(meeting)
+}
+
+test "from the outline, the list of people stays at the front of the line" {
+  var desk = desk_with_thirty_in_line()
   _ = desk.press(each("", "\t\t", "\t{down}e\r\t", "\tm{escape}"))
   for next in 2..=5 { expect people_on(desk.press(" "))[0] == "P{next}" }
+}
+
+test "a list that followed someone to the back shows the front again from the outline" {
+  var desk = desk_with_thirty_in_line()
+  expect not people_on(desk.press("\t ")).has("P2") and desk.highlighted_name() == "P1"
+  expect people_on(desk.press("\t"))[0] == "P2"
+
+  // Where the facilitator scrolls it, it stays.
+  expect not people_on(desk.press("\t\x1b[F\t")).has("P2")
+}
+
+test "while the front is in sight, leaving the list doesn't move its highlight" {
+  var desk = desk_after("tBuses\rp1\rp2\r\t \t\t")
+  expect desk.highlighted_name() == "Ann"
 }
 
 const three_topics = "tBuses\rtParks\rtBudget\r"
