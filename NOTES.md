@@ -48,11 +48,11 @@
 - In the box that asks whose hand it is, digits alone always mean a person's number.
 - If undo removes what's highlighted, in either list, the highlight goes to whoever has the floor or
   had it last. If nobody has had it, it goes to the top.
-- For the highlight, a merged topic counts as the one that was merged into. Redoing a merge takes the
-  highlight from either topic to the merged one, so redo never removes what's highlighted.
+- For the highlight, a merged topic counts as the one that was merged into. Redoing a merge takes
+  the highlight from either topic to the merged one, so redo never removes what's highlighted.
 - While the facilitator works in the outline, the list of people follows nobody. Its highlight stays
-  at the position where it was left. But if it has followed someone, and the front of the line is out
-  of sight, returning to the outline takes it back to the top.
+  at the position where it was left. But if it has followed someone, and the front of the line is
+  out of sight, returning to the outline takes it back to the top.
 - While a person is highlighted in the list of people, Enter, `x` and `k` only say to press Tab.
 - In the raw record, a dash, a plus, a period or a bracket such as the one in `2)` gains a backslash
   only where it would start a list or a rule. So "Mei-ling" and "St. John" have none.
