@@ -5,7 +5,8 @@
 2. The program never proposes passing me over more than the agreed number of times.
 3. Every timed second belongs to exactly one speaker and one topic.
 4. Moving or merging threads never loses my hand, my waiting time or anyone's speaking time.
-5. While any hand is up outside a parked thread, the program proposes one of those hands.
+5. While the active topic has an unparked hand up, the program proposes one of those hands. With no
+   active topic, that goes for the unparked hands on every topic.
 6. The record names everyone who hasn't been heard, and nobody who has.
 7. If the program stops, the meeting carries on from where it was saved.
 8. The facilitator is warned before passing me over beyond the limit, even if I'm already past it.
@@ -17,11 +18,17 @@
     topic to another while the first is still there. For a person, that lasts from when I enter
     their list until I return to the outline. The outline's highlight goes to a hand that's called.
 13. The record shows every name, title and note as it was typed, when it's rendered as CommonMark.
+14. Running out of time never stops the timer, ends a turn or changes the active topic.
+15. Changing the active topic never ends a turn, or erases my wait, my place or my count. Rule 2
+    holds in a last round too.
+16. The facilitator is warned before `n` or `o` leaves me behind for another topic, if I have an
+    unparked hand on the active one and no timed second on it. The warning names all such
+    first-timers in line order, and only `y` goes on.
 
 ## Other rules that a user would notice
 - Passing over means that someone who joined the line later gets the floor first.
-- Someone whose hands are all parked isn't passed over. They keep their place and their count, and
-  their waiting time goes on growing.
+- Someone whose hands are all parked, or outside the active topic, isn't passed over. They keep
+  their place and their count, and their waiting time goes on growing.
 - The facilitator may go past the limit after a warning.
 - Someone with several hands up has one place in line. They go to the back after each turn, and the
   wait that the score uses starts again. Each hand's own wait, in the outline, carries on.
@@ -35,16 +42,33 @@
 - Speaking time goes with its thread when that's moved or merged to another topic.
 - Merging a thread puts its first request, and the direct replies to it, directly under the other
   request. No hand is lowered, even if one person now has two there.
-- Merged topics keep both titles. Moving a topic changes only its position.
+- Merged topics keep both titles. A merged topic is active if either was, and has the sum of any
+  allowances, even if that's over 999:59. Moving a topic changes only its position.
 - A thread that's parked itself stays parked when it's moved. Otherwise, what's moved or merged is
   parked if its new place is. Threads that were parked inside it stay parked.
-- The facilitator can give the floor to a parked hand. Parking doesn't end a turn.
+- The facilitator can give the floor to a parked hand, or one outside the active topic, and the same
+  topic stays active. Parking doesn't end a turn.
+- Parking and being active don't change each other. So a parked topic can be active, and then nobody
+  is proposed.
+- A hand is called parked, on the screen and in the record, only if its thread or topic is.
+- While a hand or a turn is selected, `o` and `b` work on its topic, and leave the highlight on it.
+- `n` goes down the outline, and doesn't come round to the top again. From the list of people, it
+  moves the outline's highlight and leaves the facilitator in that list, as Space does.
+- Leaving no topic active takes no warning. Leaving for another does, even with no allowance.
+- The speaker is a first-timer until their first timed second, if they have another hand on the
+  active topic. So their name may drop out of an open warning, which stays open.
+- A length's seconds are two digits. It may have spaces around it, leading zeros, and full-width
+  digits or a full-width colon. In a box, spaces alone count as nothing.
+- A new turn length applies at once to the turn that's under way.
 - Undo gives the meeting that there would be now without that action. The seconds since then go to
   whoever would have had the floor, or aren't timed if nobody would. It goes back 100 steps, and not
   past the start of this run.
 - Two people can't have the same name. Case, invisible characters and forms such as full-width
   letters make no difference. A roster that repeats a name is refused.
-- In a roster, CR, LF and CRLF each end one line, even when they're mixed.
+- In a roster or an agenda, CR, LF and CRLF each end one line, even when they're mixed. Blank lines
+  are skipped, but count in a refusal's line number.
+- An agenda may repeat a title, as `t` may. Only `|` is a bar there, and a full-width `｜` is part of
+  the title. An agenda with no topics leaves none active.
 - In the box that asks whose hand it is, digits alone always mean a person's number.
 - If undo removes what's highlighted, in either list, the highlight goes to whoever has the floor or
   had it last. If nobody has had it, it goes to the top.
@@ -53,10 +77,13 @@
 - While the facilitator works in the outline, the list of people follows nobody. Its highlight stays
   at the position where it was left. But if it has followed someone, and the front of the line is
   out of sight, returning to the outline takes it back to the top.
-- While a person is highlighted in the list of people, Enter, `x` and `k` only say to press Tab.
+- While a person is highlighted in the list of people, Enter, `x`, `k` and `o` only say to press
+  Tab.
 - In the raw record, a dash, a plus, a period or a bracket such as the one in `2)` gains a backslash
   only where it would start a list or a rule. So "Mei-ling" and "St. John" have none.
-- `--people` and `--max-passes` only set up a new meeting. A saved one keeps its own, and says so.
+- `--people`, `--max-passes`, `--agenda` and `--turn` only set up a new meeting. A saved one keeps
+  its own, and says so. One that was saved before there were agendas has no active topic and no
+  lengths.
 - If a save fails, the meeting goes on under a warning. If the last one fails, the record is printed
   and the exit code is 1.
 - Keys wait while a save is under way, and until then the seconds go to whoever had the floor. Each
