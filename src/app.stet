@@ -4,7 +4,9 @@ import ./meeting { Kind, Meeting, Person, PersonId, Request }
 import ./outline { IntoItself, Item, Mismatched, Rearrangement, Renumbering, RequestId, TopicId }
 import ./picker { Choice }
 import ./proposal { keeps_the_limit, propose, wronged_by }
-import ./words { Label, Seconds, label, minutes, tidy, whole_number }
+import ./words {
+  Label, Length, Seconds, label, length_rule, minutes, parse_length, tidy, whole_number,
+}
 
 const name_taken = "Someone already has that name. Add something to tell the two apart."
 
@@ -16,6 +18,7 @@ pub type Dialog =
   | note(RequestId)
   | rename(PersonId)
   | pass_limit
+  | turn_length
   | confirm_floor(RequestId)
   | help
 
@@ -72,6 +75,10 @@ pub type App {
 
   claim every pub method except [set_pass_limit, undo, redo] {
     @meeting.pass_limit == old @meeting.pass_limit
+  }
+
+  claim every pub method except [set_turn_length, undo, redo] {
+    @meeting.turn_length == old @meeting.turn_length
   }
 
   // Only the keys for the floor start, hold or end a turn, so nothing else stops a speaker's time.
@@ -344,6 +351,25 @@ pub fn App.set_pass_limit(edit self) {
   limit = whole_number(@form.text) else return @refuse("Type a whole number, such as 3.")
   @meeting.set_pass_limit(limit)
   @finish("Set the limit to {limit.with_noun("pass", "passes")}.")
+}
+
+pub fn App.set_turn_length(edit self) {
+  length = @typed_length() catch _ { return @refuse("A length {length_rule}.") }
+  @meeting.set_turn_length(length)
+  @finish(length_notice("the turn length", length))
+}
+
+data NotALength {}
+
+// Entering nothing gives none, which removes the length.
+fn App.typed_length(self) -> Length? {
+  if tidy(@form.text).is_empty() { return none }
+  length = parse_length(@form.text) else fail NotALength {}
+  length
+}
+
+fn length_notice(what: Str, length: Length?) -> Text {
+  if length is some(seconds) { "Set {what} to {minutes(seconds)}." } else { "Removed {what}." }
 }
 
 pub fn App.undo(edit self) {

@@ -27,6 +27,11 @@ pub fn Desk.press(edit self, keys: Str) -> Text {
 // Returns the highlighted row of the list that has the focus, with single spaces in it.
 pub fn Desk.highlighted(edit self) -> Text { ui.highlighted_text(@draw()).words().list().join(" ") }
 
+// Says whether the screen has this text in red.
+pub fn Desk.shows_in_red(edit self, text: Str) -> Bool {
+  @draw().runs().any(row => row.any(run => run.text.contains(text) and run.style.color is :red))
+}
+
 fn Desk.draw(edit self) -> tui.Frame {
   @session.render((edit provider) => with ui.View = edit provider { view.show(edit @app) })
 }

@@ -14,6 +14,9 @@ fn show_dialog(edit app: App, dialog: Dialog) {
       title = "Most times to pass someone over (now {app.meeting.pass_limit})"
       if text_dialog(edit app, title) { app.set_pass_limit() }
     }
+    :turn_length => if length_dialog(edit app, "Turn length", app.meeting.turn_length) {
+      app.set_turn_length()
+    }
     :confirm_floor(id) => floor_dialog(edit app, id)
   }
 }
@@ -23,6 +26,19 @@ fn text_dialog(edit app: App, title: Str) -> Bool {
   var is_entered = false
   ui.dialog("text", title, () => {
     is_entered = ui.text_input("text", edit app.form.text)
+    dialog_footer(edit app, "Enter accepts")
+  })
+
+  is_entered
+}
+
+// The box starts empty, so that Enter alone removes the length.
+fn length_dialog(edit app: App, title: Str, length: Seconds?) -> Bool {
+  now = if length is some(seconds) { minutes(seconds) } else { "none" }
+  var is_entered = false
+  ui.dialog("length", title, () => {
+    ui.label("Now {now}. Leave it empty for none.")
+    is_entered = ui.text_input("text", edit app.form.text, placeholder: "20, or 1:30")
     dialog_footer(edit app, "Enter accepts")
   })
 
@@ -99,6 +115,7 @@ const all_keys: List<(Text, Text)> = [
   ("e", "Edit the selected title, note or name"),
   ("f", "Hide or show finished turns"),
   ("l", "Set how many times someone may be passed over"),
+  ("L", "Set the turn length"),
   ("u  U", "Undo · redo"),
   ("↑↓ Tab", "Select a row · switch between outline and people"),
   ("q", "Save and quit"),

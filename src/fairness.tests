@@ -6,6 +6,7 @@ import ./meeting { Kind, Meeting }
 import ./outline { Item }
 import ./proposal { propose, wronged_by }
 import ./record
+import ./words { Length }
 
 // `parent` is -1 for a hand that's directly under its topic. Only such a hand's `topic` counts.
 pub data Hand {
@@ -25,6 +26,7 @@ pub data Waiter { person: Int, waited: Int = 0, overtaken: Int = 0 }
 pub data Model {
   people: Int,
   limit: Int = 3,
+  turn: Int? = none,
   clock: Int = 0,
   titles: List<Text> = ["A", "B", "C"],
   agenda: List<Int> = [0, 1, 2],
@@ -280,7 +282,7 @@ fn section(title: Str, take entries: List<Text>) -> List<Text> {
   entries
 }
 
-// Each number picks a person, a row or an amount.
+// Each number picks a person, a row or an amount. A length of 0 stands for none.
 pub type Step =
   | raise(u8, Kind, u8)
   | lower(u8)
@@ -293,6 +295,7 @@ pub type Step =
   | move(u8, u8)
   | merge(u8, u8)
   | agree(u8)
+  | turn_length(u8)
   | restart
 
 pub data Pair { real: Meeting, model: Model }
@@ -364,6 +367,10 @@ pub fn Pair.apply(edit self, step: Step) {
     :agree(limit) => {
       @real.set_pass_limit(limit % 4)
       @model.limit = limit % 4
+    }
+    :turn_length(seconds) => {
+      @real.set_turn_length(Length.of(seconds))
+      @model.turn = if seconds > 0 { Int(seconds) } else { none }
     }
     :restart => @real = json.decode_saved<Meeting>(json.encode(@real))
   }

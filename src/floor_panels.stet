@@ -41,6 +41,27 @@ fn proposal_panel(meeting: Meeting, proposed: RequestId?) {
   })
 }
 
+// It's outside the outline, so that it never scrolls out of sight.
+fn agenda_line(meeting: Meeting) {
+  length = meeting.turn_length else return
+  ui.row(gap: 2, () => {
+    ui.spacer()
+    if meeting.speaking() is some(id) {
+      countdown("Turn", length - meeting.requests[id].spoken)
+    } else {
+      ui.label("Turn length {minutes(length)}", style: muted)
+    }
+  })
+}
+
+fn countdown(name: Str, left: Int) {
+  if left >= 0 {
+    ui.label("{name} {minutes(left)} left")
+  } else {
+    ui.label("{name} {minutes(-left)} over", style: urgent)
+  }
+}
+
 fn why_nobody(meeting: Meeting) -> Str {
   has_hands = meeting.requests.any(request => request.state is :raised)
   if has_hands { "Every raised hand is parked." } else { "No hands are up." }

@@ -21,6 +21,7 @@ type Key =
   | park
   | carry(Rearrangement, u8)
   | agree(u8)
+  | turn_length(u8)
   | retype(is_a_name: Bool)
   | hide
   | undo
@@ -82,6 +83,10 @@ fn Model.topic_row(self, item: Item) -> Item {
   :topic(@agenda.find(@topic_of(hand)) else panic("it's on the agenda"))
 }
 
+fn typed_length(seconds: u8) -> Text {
+  if seconds > 0 { time(seconds) } else { "" }
+}
+
 fn Room.press(edit self, key: Key) {
   var model = copy @pair.model
   item = @selected()
@@ -128,6 +133,10 @@ fn Room.press(edit self, key: Key) {
       _ = @desk.press("l{limit % 4}\r")
       @act(:agree(limit))
     }
+    :turn_length(seconds) => {
+      _ = @desk.press("L{typed_length(seconds)}\r")
+      @act(:turn_length(seconds))
+    }
     // Accepting a name, a title or a note as it stands is a step for undo, and changes nothing.
     :retype(is_a_name) => {
       _ = @desk.press(if is_a_name { "\te\r\t" } else { "e\r" })
@@ -154,6 +163,7 @@ fn Room.press(edit self, key: Key) {
   if key is not :select(_) | :space | :enter(_) | :carry(_, _) { @expect_still_on(item, model) }
   screen = @desk.press("")
   @expect_true_floor(screen)
+  @expect_true_agenda_line(screen)
   @expect_true_outline(screen)
   @expect_true_people(screen)
 }
@@ -238,6 +248,25 @@ fn Room.expect_true_floor(self, screen: Str) {
     has_hands = model.hands.any(hand => hand.is_up)
     expect next == [if has_hands { "Every raised hand is parked." } else { "No hands are up." }]
   }
+}
+
+fn time_left(allowed: Int, used: Int) -> Text {
+  if used > allowed { "{time(used - allowed)} over" } else { "{time(allowed - used)} left" }
+}
+
+// The line under those panels is there only if it has something to say.
+fn Room.expect_true_agenda_line(self, screen: Str) {
+  model = @pair.model
+  var parts = List<Text>()
+  if model.turn is some(length) {
+    parts.push(match model.floor {
+      some(id) => "Turn {time_left(length, model.spoken(id))}"
+      none => "Turn length {time(length)}"
+    })
+  }
+
+  line = screen.lines()[5].words().list().join(" ")
+  expect if parts.is_empty() { line.starts_with("╭ Outline") } else { line == parts.join(" ") }
 }
 
 // Every topic and every raised hand is there, in order and with its time. So is each finished turn

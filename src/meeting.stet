@@ -3,7 +3,7 @@ part line, queue, accounts
 
 import json { Json }
 import ./outline { Item, Outline, Rearrangement, RequestId, TopicId }
-import ./words { Label, Seconds, name_key }
+import ./words { Label, Length, Seconds, name_key }
 
 pub const default_pass_limit = 3
 
@@ -51,6 +51,8 @@ pub type Meeting {
   pub readonly latest: RequestId? = none,
   // How many times it's agreed that someone may be passed over.
   pub readonly pass_limit: Size = default_pass_limit,
+  // How long it's agreed that a turn should be. Nothing ends one that runs over.
+  pub readonly turn_length: Length? = none,
   last_ticket: Size = 0,
 }
   // Every request has one speaker, and one place in the outline.
@@ -125,6 +127,8 @@ pub data NameTaken {}
 pub fn Meeting.new() -> Meeting { Meeting {} }
 
 pub fn Meeting.set_pass_limit(edit self, limit: Size) { @pass_limit = limit }
+
+pub fn Meeting.set_turn_length(edit self, length: Length?) { @turn_length = length }
 
 pub fn Meeting.everyone(self) -> List<PersonId> {
   List.filled_by(@people.size, person => Size(person))
@@ -275,6 +279,7 @@ pub spec fn Meeting.is_later_than(self, earlier: Meeting) -> Bool {
     and @people == earlier.people
     and @last_ticket == earlier.last_ticket
     and @pass_limit == earlier.pass_limit
+    and @turn_length == earlier.turn_length
     and @outline == earlier.outline
     and @timer == earlier.timer
     and @latest == earlier.latest

@@ -8,7 +8,7 @@ import ./meeting { Kind, Meeting, PersonId }
 import ./outline { Item, Rearrangement, RequestId, TopicId }
 import ./picker { Choice }
 import ./proposal { merits, propose, wronged_by }
-import ./words { minutes }
+import ./words { Seconds, minutes }
 
 const muted = Style { dim: true }
 const strong = Style { bold: true }
@@ -30,6 +30,7 @@ pub fn show(edit app: App) {
     proposal_panel(app.meeting, proposed)
   })
 
+  agenda_line(app.meeting)
   ui.row(height: :fill, () => {
     outline_panel(edit app, proposed)
     people_panel(edit app)
@@ -68,6 +69,7 @@ fn keys(edit app: App) {
   if ui.is_pressed(:char('f')) { app.hides_finished = not app.hides_finished }
 
   if ui.is_pressed(:char('l')) { app.open(:pass_limit) }
+  if ui.is_pressed(:char('L')) { app.open(:turn_length) }
   if ui.is_pressed(:char('u'), help: "undo") { app.undo() }
   if ui.is_pressed(:char('U')) { app.redo() }
   if ui.is_pressed(:char('?'), help: "all keys") { app.open(:help) }

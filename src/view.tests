@@ -171,6 +171,7 @@ test "a speaker is still timed after anything but a key for the floor" {
       "aEve\r",
       "p1\r",
       "l1\r",
+      "L0:01\r",
       "f",
     )
   )
@@ -242,6 +243,7 @@ test "whatever the last action was, u takes back just that, and no waiting time"
       "{up}{up}e lanes\r",
       "\te!\r",
       "l1\r",
+      "L0:01\r",
     )
   )
   expect desk.app.meeting != without

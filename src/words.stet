@@ -7,6 +7,9 @@ pub type Label = Text where not it.is_empty(), "can't be blank"
 // Time is counted in whole seconds, so that the totals that people read add up exactly.
 pub type Seconds = Size
 
+// A time that the facilitator can type, from 0:01 to 999:59.
+pub type Length = Int where 1 <= it <= 999 * 60 + 59
+
 // Returns the text as one line that's safe to print, with single spaces between its words.
 pub fn tidy(typed: Str) -> Text {
   unicode
@@ -40,6 +43,18 @@ expect whole_number(" 12") == 12 and whole_number("１２") == 12 and whole_numb
 pub fn is_digits(typed: Str) -> Bool {
   plain = unicode.nfkc(tidy(typed))
   not plain.is_empty() and plain.bytes.all(byte => byte.is_digit())
+}
+
+pub const length_rule = "must be like 20 or 1:30, from 0:01 to 999:59"
+
+// Reads minutes, as in "20", or minutes and seconds, as in "1:30".
+pub fn parse_length(typed: Str) -> Length? {
+  plain = unicode.nfkc(tidy(typed))
+  (before, after) = plain.cut(':')
+  digits = after else "00"
+  (whole_minutes, seconds) = (try before.parse_digits(10), try digits.parse_digits(10))
+  if digits.size != 2 or seconds > 59 { return none }
+  Length.of(i128(whole_minutes) * 60 + seconds)
 }
 
 pub fn minutes(seconds: Int) -> Text { "{seconds / 60}:{(seconds % 60).zero_pad(2)}" }
