@@ -19,6 +19,7 @@ pub type Dialog =
   | rename(PersonId)
   | pass_limit
   | turn_length
+  | allowance(TopicId)
   | confirm_floor(RequestId)
   | help
 
@@ -79,6 +80,12 @@ pub type App {
 
   claim every pub method except [set_turn_length, undo, redo] {
     @meeting.turn_length == old @meeting.turn_length
+  }
+
+  claim every pub method except [set_allowance, put_down, undo, redo] {
+    every topic, before in old @meeting.outline.topics {
+      @meeting.outline.topics[topic].allowance == before.allowance
+    }
   }
 
   // Only the keys for the floor start, hold or end a turn, so nothing else stops a speaker's time.
@@ -357,6 +364,17 @@ pub fn App.set_turn_length(edit self) {
   length = @typed_length() catch _ { return @refuse("A length {length_rule}.") }
   @meeting.set_turn_length(length)
   @finish(length_notice("the turn length", length))
+}
+
+pub fn App.ask_allowance(edit self) {
+  item = @selected else return @refuse("Press t to add a topic first.")
+  @open(:allowance(@meeting.outline.topic_of(item)))
+}
+
+pub fn App.set_allowance(edit self, topic: TopicId) {
+  length = @typed_length() catch _ { return @refuse("A length {length_rule}.") }
+  @meeting.set_allowance(topic, length)
+  @finish(length_notice("the allowance for {@meeting.outline.topics[topic].title}", length))
 }
 
 data NotALength {}

@@ -17,6 +17,11 @@ fn show_dialog(edit app: App, dialog: Dialog) {
     :turn_length => if length_dialog(edit app, "Turn length", app.meeting.turn_length) {
       app.set_turn_length()
     }
+    :allowance(id) => {
+      topic = app.meeting.outline.topics[id]
+      title = "Allowance for {topic.title}"
+      if length_dialog(edit app, title, topic.allowance) { app.set_allowance(id) }
+    }
     :confirm_floor(id) => floor_dialog(edit app, id)
   }
 }
@@ -115,7 +120,7 @@ const all_keys: List<(Text, Text)> = [
   ("e", "Edit the selected title, note or name"),
   ("f", "Hide or show finished turns"),
   ("l", "Set how many times someone may be passed over"),
-  ("L", "Set the turn length"),
+  ("b  L", "Set the selected topic's allowance · the turn length"),
   ("u  U", "Undo · redo"),
   ("↑↓ Tab", "Select a row · switch between outline and people"),
   ("q", "Save and quit"),

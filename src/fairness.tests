@@ -31,6 +31,8 @@ pub data Model {
   titles: List<Text> = ["A", "B", "C"],
   agenda: List<Int> = [0, 1, 2],
   parked_topics: Set<Int> = Set(),
+  // In seconds, by the topic's number. 0 stands for none.
+  allowances: List<Int> = [0, 0, 0],
   hands: List<Hand> = [],
   queue: List<Waiter> = [],
   floor: Int? = none,
@@ -195,6 +197,7 @@ pub fn Model.merge(edit self, item: Item, target: Item) -> Bool {
     }
 
     @titles[@agenda[into]] += " + {@titles[@agenda[from]]}"
+    @allowances[@agenda[into]] += @allowances[@agenda[from]]
     _ = @agenda.remove(from)
     return true
   }
@@ -229,7 +232,14 @@ fn Model.record(self) -> List<Text> {
     hands = @hands_on(topic)
     total = hands.sum(hand => spoken[hand])
     title = "{@titles[topic]}{if @parked_topics.has(topic) { " (parked)" } else { "" }}"
-    if total > 0 { covered.push("- **{title}**, {time(total)}") } else { missed.push("- {title}") }
+    allowed = @allowances[topic]
+    match (total, allowed) {
+      (0, 0) => missed.push("- {title}")
+      (0, _) => missed.push("- {title}, {time(allowed)} allowed")
+      (_, 0) => covered.push("- **{title}**, {time(total)}")
+      else => covered.push("- **{title}**, {time(total)} of {time(allowed)}")
+    }
+
     for hand in hands {
       if hands.any(other => spoken[other] > 0 and @chain(other).has(hand)) {
         length = if spoken[hand] > 0 { time(spoken[hand]) } else { "didn't speak" }
@@ -296,6 +306,7 @@ pub type Step =
   | merge(u8, u8)
   | agree(u8)
   | turn_length(u8)
+  | allow(topic: u8, seconds: u8)
   | restart
 
 pub data Pair { real: Meeting, model: Model }
@@ -371,6 +382,11 @@ pub fn Pair.apply(edit self, step: Step) {
     :turn_length(seconds) => {
       @real.set_turn_length(Length.of(seconds))
       @model.turn = if seconds > 0 { Int(seconds) } else { none }
+    }
+    :allow(pick, seconds) => {
+      position = Int(pick) % @model.agenda.size
+      @real.set_allowance(position, Length.of(seconds))
+      @model.allowances[@model.agenda[position]] = seconds
     }
     :restart => @real = json.decode_saved<Meeting>(json.encode(@real))
   }

@@ -22,6 +22,7 @@ type Key =
   | carry(Rearrangement, u8)
   | agree(u8)
   | turn_length(u8)
+  | allow(u8)
   | retype(is_a_name: Bool)
   | hide
   | undo
@@ -136,6 +137,10 @@ fn Room.press(edit self, key: Key) {
     :turn_length(seconds) => {
       _ = @desk.press("L{typed_length(seconds)}\r")
       @act(:turn_length(seconds))
+    }
+    :allow(seconds) => {
+      _ = @desk.press("b{typed_length(seconds)}\r")
+      @act(:allow(model.row_number(model.topic_row(item)), seconds))
     }
     // Accepting a name, a title or a note as it stands is a step for undo, and changes nothing.
     :retype(is_a_name) => {
@@ -278,7 +283,8 @@ fn Room.expect_true_outline(self, screen: Str) {
   for topic in model.agenda {
     seconds = model.receipts.count(hand => model.topic_of(hand) == topic)
     tag = if model.parked_topics.has(topic) { "[parked] " } else { "" }
-    expected.push("{tag}{model.titles[topic]} {time(seconds)}")
+    allowed = if model.allowances[topic] > 0 { " of {time(model.allowances[topic])}" } else { "" }
+    expected.push("{tag}{model.titles[topic]} {time(seconds)}{allowed}")
     for id in model.hands_on(topic) {
       hand = model.hands[id]
       name = "{["•", "↳", "?"][Int(hand.kind)]} {if hand.is_parked { "[parked] " } else { "" }}P{hand.person}."

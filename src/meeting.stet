@@ -154,6 +154,10 @@ pub fn Meeting.add_topic(edit self, title: Label) -> TopicId { @outline.add_topi
 
 pub fn Meeting.retitle(edit self, topic: TopicId, title: Label) { @outline.retitle(topic, title) }
 
+pub fn Meeting.set_allowance(edit self, topic: TopicId, allowance: Length?) {
+  @outline.set_allowance(topic, allowance)
+}
+
 pub fn Meeting.set_note(edit self, id: RequestId, note: Str) { @requests[id].note = note }
 
 pub fn Meeting.raise_hand(

@@ -1,9 +1,9 @@
 // The shape of the discussion: its topics, and where each request sits among them. It knows nothing
-// of people or time, so rearranging it can't disturb either.
+// of people or the clock, so rearranging it can't disturb either.
 part rearranging
 
 import json { Json }
-import ./words { Label }
+import ./words { Label, Seconds }
 
 // A position in `Outline.topics`. It changes when topics are moved or merged.
 pub type TopicId = Size
@@ -14,7 +14,8 @@ pub type RequestId = Size
 // A row of the outline. Its *thread* is the item together with everything that's nested under it.
 pub type Item = topic(TopicId) | request(RequestId)
 
-pub data Topic { title: Label, is_parked: Bool = false }
+// An allowance is of speaking time. A merge can make it longer than any length that can be typed.
+pub data Topic { title: Label, is_parked: Bool = false, allowance: Seconds? = none }
 
 // A request that's directly under its topic has no parent, and a depth of 0. Parking marks only
 // the top of a thread, so a thread that was parked inside it stays parked when it's brought back.
@@ -45,6 +46,10 @@ pub fn Outline.add_topic(edit self, title: Label) -> TopicId {
 }
 
 pub fn Outline.retitle(edit self, topic: TopicId, title: Label) { @topics[topic].title = title }
+
+pub fn Outline.set_allowance(edit self, topic: TopicId, allowance: Seconds?) {
+  @topics[topic].allowance = allowance
+}
 
 pub fn Outline.add_request(edit self, under: Item) -> RequestId {
   require @has(under)

@@ -29,10 +29,18 @@ fn outline_panel(edit app: App, proposed: RequestId?) {
 
 fn topic_row(app: App, topic: TopicId) {
   title = Run { text: app.meeting.outline.topics[topic].title, style: strong }
-  spread([parked_tag(app, :topic(topic)), title], Run {
-    text: minutes(app.meeting.time_on(topic)),
-    style: strong,
-  })
+  spread([parked_tag(app, :topic(topic)), title], topic_time(app.meeting, topic))
+}
+
+fn topic_time(meeting: Meeting, topic: TopicId) -> Run {
+  used = meeting.time_on(topic)
+  match meeting.outline.topics[topic].allowance {
+    some(allowed) => Run {
+      text: "{minutes(used)} of {minutes(allowed)}",
+      style: if used > allowed { urgent } else { strong },
+    }
+    none => Run { text: minutes(used), style: strong }
+  }
 }
 
 fn request_row(app: App, id: RequestId, is_proposed: Bool) {

@@ -143,7 +143,18 @@ pub fn Outline.merge_topics(edit self, from: TopicId, into: TopicId) -> TopicId 
     }
   }
 
+  // It has the sum of any allowances.
+  claim if succeeds {
+    (one, other) = ((old @topics)[from].allowance, (old @topics)[into].allowance)
+    (@topics[result].allowance is none) == (one is none and other is none)
+      and (@topics[result].allowance else 0) == (one else 0) + (other else 0)
+  }
+
   if from == into { fail IntoItself {} }
+
+  if @topics[from].allowance is some(extra) {
+    @topics[into].allowance = (@topics[into].allowance else 0) + extra
+  }
 
   @topics[into].title = "{@topics[into].title} + {@topics[from].title}"
   _ = @topics.remove(from)

@@ -21,7 +21,7 @@ pub fn write(meeting: Meeting) -> Text {
 
   "# Meeting record\n\n{summary}"
     + section("Topics covered", covered.map(topic => covered_topic(meeting, topic)))
-    + section("Topics not reached", not_reached.map(topic => bullet(topic_title(meeting, topic))))
+    + section("Topics not reached", not_reached.map(topic => missed_topic(meeting, topic)))
     + section("Still unheard", unheard.map(person => unheard_line(meeting, person)))
     + section("Hands still up", hands.map(id => hand_line(meeting, id)))
     + section("Speaking time", speakers.map(person => speaker_line(meeting, person)))
@@ -42,7 +42,9 @@ fn section(title: Str, entries: [Text]) -> Text {
 
 // Lists the topic's turns as they're nested in the outline.
 fn covered_topic(meeting: Meeting, topic: TopicId) -> Text {
-  var text = bullet("**{topic_title(meeting, topic)}**, {minutes(meeting.time_on(topic))}")
+  allowed = meeting.outline.topics[topic].allowance.map(seconds => " of {minutes(seconds)}") else ""
+  used = minutes(meeting.time_on(topic))
+  var text = bullet("**{topic_title(meeting, topic)}**, {used}{allowed}")
   places = meeting.outline.places
   rows = meeting.outline.rows(id => places[id].topic == topic and meeting.requests[id].spoken > 0)
   for item in rows {
@@ -53,6 +55,12 @@ fn covered_topic(meeting: Meeting, topic: TopicId) -> Text {
   }
 
   text
+}
+
+fn missed_topic(meeting: Meeting, topic: TopicId) -> Text {
+  title = topic_title(meeting, topic)
+  allowed = meeting.outline.topics[topic].allowance else return bullet(title)
+  bullet("{title}, {minutes(allowed)} allowed")
 }
 
 fn unheard_line(meeting: Meeting, person: PersonId) -> Text {

@@ -82,6 +82,20 @@ test "a hand that's still up shows its own wait, and an unheard person their wai
     and text.contains("- Bo: waited 0:45,")
 }
 
+test "the record gives each allowance, beside the time used if there's any" {
+  var meeting = forum()
+  _ = meeting.add_topic("Budget")
+  meeting.set_allowance(0, 5)
+  meeting.set_allowance(1, 600)
+  meeting.give_floor(meeting.raise_hand(ann, :point, buses))
+  meeting.advance(8)
+  expect write(meeting).contains("## Topics covered\n\n- **Buses**, 0:08 of 0:05\n")
+  expect write(meeting).contains("## Topics not reached\n\n- Parks, 10:00 allowed\n- Budget\n")
+
+  meeting.set_parked(parks, true)
+  expect write(meeting).contains("\n- Parks (parked), 10:00 allowed\n")
+}
+
 test "a name isn't read as markup" {
   var meeting = Meeting.new()
   _ = meeting.add_person("<b>*Eve*")
@@ -131,7 +145,8 @@ test "a name that starts with a dash reads as typed in every section" {
 fn items_with(typed: Label, is_heard: Bool) -> List<Text> {
   var meeting = Meeting.new()
   person = meeting.add_person(typed) catch _ { panic("there's nobody else") }
-  for _ in 0..3 { _ = meeting.add_topic(typed) }
+  for _ in 0..4 { _ = meeting.add_topic(typed) }
+  meeting.set_allowance(3, 90)
   meeting.set_parked(:topic(2), true)
   point = meeting.raise_hand(person, :point, :topic(0), typed)
   meeting.give_floor(meeting.raise_hand(person, :reply, :request(point), typed))

@@ -1,5 +1,6 @@
 // Running a meeting to a timed agenda, from the keyboard.
-import ./desk { Desk, escape }
+import ./desk { Desk, down, escape }
+import ./meeting { Meeting }
 
 test "a turn counts down to 0:00, and then runs over in red without being stopped" {
   var desk = Desk.new()
@@ -18,4 +19,25 @@ test "a bad turn length is refused, and entering nothing removes it" {
   expect desk.press(escape).contains("Turn length 1:00")
   expect desk.press("L{each("", "  ")}\r").contains("Removed the turn length.")
   expect desk.app.meeting.turn_length is none
+}
+
+test "b sets the allowance of the selected row's topic, and the outline shows it" {
+  var desk = Desk.new()
+  expect desk.press("{down}p1\r b").contains("Allowance for Parks")
+  expect desk.press("1:60\r").contains("from 0:01 to 999:59.")
+  expect desk.press("{escape}b0:05\r").contains("0:00 of 0:05")
+  expect desk.app.meeting.outline.topics.map(topic => topic.allowance) == [none, 5]
+  expect desk.wait(5s).contains("0:05 of 0:05") and not desk.shows_in_red("of 0:05")
+  expect desk.wait(1s).contains("0:06 of 0:05") and desk.shows_in_red("of 0:05")
+  expect not desk.press("b\r").contains("of 0:05")
+}
+
+test "merged allowances add up, even past the longest that can be typed" {
+  var desk = Desk.new()
+  expect desk.press("b999:59\r{down}b999:59\rg\x1b[H\r").contains("0:00 of 1999:58")
+}
+
+test "an allowance needs a topic" {
+  var desk = Desk.new(Meeting.new())
+  expect desk.press("b").contains("Press t to add a topic first.")
 }

@@ -70,6 +70,7 @@ fn keys(edit app: App) {
 
   if ui.is_pressed(:char('l')) { app.open(:pass_limit) }
   if ui.is_pressed(:char('L')) { app.open(:turn_length) }
+  if ui.is_pressed(:char('b')) { app.ask_allowance() }
   if ui.is_pressed(:char('u'), help: "undo") { app.undo() }
   if ui.is_pressed(:char('U')) { app.redo() }
   if ui.is_pressed(:char('?'), help: "all keys") { app.open(:help) }

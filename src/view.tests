@@ -172,6 +172,7 @@ test "a speaker is still timed after anything but a key for the floor" {
       "p1\r",
       "l1\r",
       "L0:01\r",
+      "b0:01\r",
       "f",
     )
   )
@@ -244,6 +245,7 @@ test "whatever the last action was, u takes back just that, and no waiting time"
       "\te!\r",
       "l1\r",
       "L0:01\r",
+      "b0:01\r",
     )
   )
   expect desk.app.meeting != without
