@@ -35,6 +35,12 @@ pub fn Meeting.time_on(self, topic: TopicId) -> Int {
   total
 }
 
+// This is negative once the topic has run over, and none if it has no allowance.
+pub fn Meeting.time_left(self, topic: TopicId) -> Int? {
+  allowance = try @outline.topics[topic].allowance
+  allowance - @time_on(topic)
+}
+
 // Someone who was called but never spoke, as when they'd stepped out, hasn't been heard.
 pub fn Meeting.is_heard(self, person: PersonId) -> Bool { @time_used(person) > 0 }
 

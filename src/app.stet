@@ -78,6 +78,7 @@ pub type App {
     @meeting.pass_limit == old @meeting.pass_limit
   }
 
+  // The lengths don't change as a side effect.
   claim every pub method except [set_turn_length, undo, redo] {
     @meeting.turn_length == old @meeting.turn_length
   }
@@ -86,6 +87,11 @@ pub type App {
     every topic, before in old @meeting.outline.topics {
       @meeting.outline.topics[topic].allowance == before.allowance
     }
+  }
+
+  // Nor does the active topic, whether time has run out or a hand elsewhere is called.
+  claim every pub method except [toggle_active, put_down, undo, redo] {
+    @meeting.outline.active == old @meeting.outline.active
   }
 
   // Only the keys for the floor start, hold or end a turn, so nothing else stops a speaker's time.
@@ -231,7 +237,14 @@ pub fn App.raise_hand(edit self, who: Choice, kind: Kind, under: Item) {
   }
 
   id = @meeting.raise_hand(person, kind, under, tidy(@form.note))
-  warning = if @meeting.is_open(id) { "" } else { " It's parked, along with what it's under." }
+  warning = if @meeting.outline.is_set_aside(id) {
+    " It's parked, along with what it's under."
+  } else if @meeting.outline.is_elsewhere(id) {
+    " It waits, since another topic is active."
+  } else {
+    ""
+  }
+
   @finish("Added {@meeting.name_on(id)}'s {kind.name}.{warning}")
 }
 
@@ -325,6 +338,24 @@ pub fn App.toggle_parked(edit self) {
 
   @meeting.set_parked(item, not is_parked)
   @finish("{if is_parked { "Brought back" } else { "Parked" }} {@describe(item)}.")
+}
+
+pub fn App.toggle_active(edit self) {
+  item = @selected else return @refuse("Press t to add a topic first.")
+  if @meeting.outline.topic_of(item) == @meeting.outline.active {
+    @meeting.set_active(none)
+    @finish("Left no topic active.")
+  } else {
+    @activate(item)
+  }
+}
+
+// Selects the row, and makes its topic active.
+fn App.activate(edit self, row: Item) {
+  topic = @meeting.outline.topic_of(row)
+  @meeting.set_active(topic)
+  @selected = row
+  @finish("Made {@describe(:topic(topic))} active.")
 }
 
 pub fn App.pick_up(edit self, how: Rearrangement) {

@@ -33,6 +33,7 @@ pub data Model {
   parked_topics: Set<Int> = Set(),
   // In seconds, by the topic's number. 0 stands for none.
   allowances: List<Int> = [0, 0, 0],
+  active: Int? = none,
   hands: List<Hand> = [],
   queue: List<Waiter> = [],
   floor: Int? = none,
@@ -56,7 +57,9 @@ pub fn Model.is_set_aside(self, hand: Int) -> Bool {
   @parked_topics.has(@topic_of(hand)) or @chain(hand).any(above => @hands[above].is_parked)
 }
 
-pub fn Model.is_open(self, hand: Int) -> Bool { @hands[hand].is_up and not @is_set_aside(hand) }
+pub fn Model.is_open(self, hand: Int) -> Bool {
+  @hands[hand].is_up and not @is_set_aside(hand) and (@active is none or @active == @topic_of(hand))
+}
 
 fn Model.open_hands(self) -> List<Int> {
   List.filled_by(@hands.size, hand => hand).filter(hand => @is_open(hand))
@@ -121,6 +124,10 @@ pub fn Model.seconds_by_person(self) -> List<Int> {
   var seconds = List.filled(@people, 0)
   for hand in @receipts { seconds[@hands[hand].person] += 1 }
   seconds
+}
+
+pub fn Model.seconds_on(self, topic: Int) -> Int {
+  @receipts.count(hand => @topic_of(hand) == topic)
 }
 
 // This follows README.md's table, a row at a time.
@@ -198,6 +205,7 @@ pub fn Model.merge(edit self, item: Item, target: Item) -> Bool {
 
     @titles[@agenda[into]] += " + {@titles[@agenda[from]]}"
     @allowances[@agenda[into]] += @allowances[@agenda[from]]
+    if @active == @agenda[from] { @active = @agenda[into] }
     _ = @agenda.remove(from)
     return true
   }
@@ -247,7 +255,8 @@ fn Model.record(self) -> List<Text> {
       }
 
       if @hands[hand].is_up {
-        wait = "waited {time(@hands[hand].waited)}{if @is_open(hand) { "" } else { ", parked" }}"
+        wait =
+          "waited {time(@hands[hand].waited)}{if @is_set_aside(hand) { ", parked" } else { "" }}"
         still_up.push("- {@label(hand)} on {@titles[topic]}, {wait}")
       }
     }
@@ -305,6 +314,7 @@ pub type Step =
   | move(u8, u8)
   | merge(u8, u8)
   | agree(u8)
+  | activate(u8?)
   | turn_length(u8)
   | allow(topic: u8, seconds: u8)
   | restart
@@ -379,6 +389,11 @@ pub fn Pair.apply(edit self, step: Step) {
       @real.set_pass_limit(limit % 4)
       @model.limit = limit % 4
     }
+    :activate(pick) => {
+      position = pick.map(number => Size(Int(number) % @model.agenda.size))
+      @real.set_active(position)
+      @model.active = position.map(at => @model.agenda[at])
+    }
     :turn_length(seconds) => {
       @real.set_turn_length(Length.of(seconds))
       @model.turn = if seconds > 0 { Int(seconds) } else { none }
@@ -406,6 +421,7 @@ pub fn Pair.expect_agreement(self) {
     expect real.people[waiter.person].passes == waiter.overtaken
   }
 
+  expect real.outline.active.map(position => model.agenda[position]) == model.active
   open = model.open_hands()
   expect if propose(real) is some(id) { open.has(id) } else { open.is_empty() }
   expect propose(real) == model.proposal()

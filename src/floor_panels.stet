@@ -28,7 +28,7 @@ fn speaker_panel(meeting: Meeting) {
 
 fn proposal_panel(meeting: Meeting, proposed: RequestId?) {
   ui.panel("Next", width: :fill, height: :fixed(5), padding: (1, 0), () => {
-    id = proposed else return ui.label(why_nobody(meeting), style: muted)
+    id = proposed else return ui.text(why_nobody(meeting), style: muted)
     person = meeting.requests[id].person
     warning = if meeting.is_at_limit(person) { "can't be passed over" } else { "" }
     spread([Run { text: meeting.name_on(id), style: upcoming }], Run {
@@ -43,9 +43,16 @@ fn proposal_panel(meeting: Meeting, proposed: RequestId?) {
 
 // It's outside the outline, so that it never scrolls out of sight.
 fn agenda_line(meeting: Meeting) {
-  length = meeting.turn_length else return
+  if meeting.outline.active is none and meeting.turn_length is none { return }
   ui.row(gap: 2, () => {
-    ui.spacer()
+    if meeting.outline.active is some(topic) {
+      ui.label("Active: {meeting.outline.topics[topic].title}", style: strong, width: :fill)
+      if meeting.time_left(topic) is some(left) { countdown("Topic", left) }
+    } else {
+      ui.label("No active topic", style: muted, width: :fill)
+    }
+
+    length = meeting.turn_length else return
     if meeting.speaking() is some(id) {
       countdown("Turn", length - meeting.requests[id].spoken)
     } else {
@@ -63,8 +70,16 @@ fn countdown(name: Str, left: Int) {
 }
 
 fn why_nobody(meeting: Meeting) -> Str {
-  has_hands = meeting.requests.any(request => request.state is :raised)
-  if has_hands { "Every raised hand is parked." } else { "No hands are up." }
+  hands = List.filled_by(meeting.requests.size, id => id).filter(id => meeting.is_raised(id))
+  if hands.is_empty() {
+    "No hands are up."
+  } else if hands.all(id => meeting.outline.is_set_aside(id)) {
+    "Every raised hand is parked."
+  } else if hands.all(id => meeting.outline.is_elsewhere(id)) {
+    "Hands are up in other topics."
+  } else {
+    "Hands are up in other topics.\nThose in the active topic are parked."
+  }
 }
 
 // Gives the facilitator the facts behind a proposal, to tell the room.

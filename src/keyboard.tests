@@ -21,6 +21,7 @@ type Key =
   | park
   | carry(Rearrangement, u8)
   | agree(u8)
+  | activate
   | turn_length(u8)
   | allow(u8)
   | retype(is_a_name: Bool)
@@ -133,6 +134,11 @@ fn Room.press(edit self, key: Key) {
     :agree(limit) => {
       _ = @desk.press("l{limit % 4}\r")
       @act(:agree(limit))
+    }
+    :activate => {
+      _ = @desk.press("o")
+      position = model.row_number(model.topic_row(item))
+      @act(:activate(if model.agenda[position] == model.active { none } else { position }))
     }
     :turn_length(seconds) => {
       _ = @desk.press("L{typed_length(seconds)}\r")
@@ -250,9 +256,20 @@ fn Room.expect_true_floor(self, screen: Str) {
     expect next[2].starts_with(if used > 0 { "used {time(used)} " } else { "unheard " })
     expect next[2].contains("waited {time(waiter.waited)}")
   } else {
-    has_hands = model.hands.any(hand => hand.is_up)
-    expect next == [if has_hands { "Every raised hand is parked." } else { "No hands are up." }]
+    expect next == model.why_nobody()
   }
+}
+
+fn Model.why_nobody(self) -> List<Text> {
+  up = List.filled_by(@hands.size, hand => hand).filter(hand => @hands[hand].is_up)
+  if up.is_empty() { return ["No hands are up."] }
+  if up.all(hand => @is_set_aside(hand)) { return ["Every raised hand is parked."] }
+  var lines: List<Text> = ["Hands are up in other topics."]
+  if up.any(hand => @topic_of(hand) == @active) {
+    lines.push("Those in the active topic are parked.")
+  }
+
+  lines
 }
 
 fn time_left(allowed: Int, used: Int) -> Text {
@@ -263,7 +280,14 @@ fn time_left(allowed: Int, used: Int) -> Text {
 fn Room.expect_true_agenda_line(self, screen: Str) {
   model = @pair.model
   var parts = List<Text>()
+  if model.active is some(topic) {
+    parts.push("Active: {model.titles[topic]}")
+    (allowed, used) = (model.allowances[topic], model.seconds_on(topic))
+    if allowed > 0 { parts.push("Topic {time_left(allowed, used)}") }
+  }
+
   if model.turn is some(length) {
+    if model.active is none { parts.push("No active topic") }
     parts.push(match model.floor {
       some(id) => "Turn {time_left(length, model.spoken(id))}"
       none => "Turn length {time(length)}"
@@ -281,8 +305,9 @@ fn Room.expect_true_outline(self, screen: Str) {
   (proposed, rows) = (model.proposal(), @desk.app.rows())
   var expected = List<Text>()
   for topic in model.agenda {
-    seconds = model.receipts.count(hand => model.topic_of(hand) == topic)
-    tag = if model.parked_topics.has(topic) { "[parked] " } else { "" }
+    seconds = model.seconds_on(topic)
+    tag = (if model.active == topic { "[active] " } else { "" })
+      + (if model.parked_topics.has(topic) { "[parked] " } else { "" })
     allowed = if model.allowances[topic] > 0 { " of {time(model.allowances[topic])}" } else { "" }
     expected.push("{tag}{model.titles[topic]} {time(seconds)}{allowed}")
     for id in model.hands_on(topic) {
@@ -295,8 +320,10 @@ fn Room.expect_true_outline(self, screen: Str) {
           "next"
         } else if model.is_open(id) {
           "waiting"
-        } else {
+        } else if model.is_set_aside(id) {
           "parked"
+        } else {
+          "other topic"
         }
 
         expected.push("{name} {status} {time(hand.waited)}")

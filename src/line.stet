@@ -28,10 +28,10 @@ pub fn Meeting.wait_of(self, person: PersonId) -> Int {
   if @is_speaking(person) { 0 } else { @clock - @people[person].waiting_since }
 }
 
-// An open hand is one that could be proposed. Someone whose hands are all parked keeps their place
-// and goes on waiting, but isn't passed over.
+// An open hand is one that could be proposed. Someone whose hands are all parked, or outside the
+// active topic, keeps their place and goes on waiting, but isn't passed over.
 pub fn Meeting.is_open(self, id: RequestId) -> Bool {
-  @is_raised(id) and not @outline.is_set_aside(id)
+  @is_raised(id) and not @outline.is_elsewhere(id) and not @outline.is_set_aside(id)
 }
 
 pub fn Meeting.has_open_hand(self, person: PersonId) -> Bool {

@@ -198,6 +198,17 @@ pub fn Meeting.set_parked(edit self, item: Item, is_parked: Bool) {
   @outline.set_parked(item, is_parked)
 }
 
+pub fn Meeting.set_active(edit self, topic: TopicId?) {
+  require if topic is some(id) { id < @outline.topics.size }
+
+  // No turn ends, nothing is parked, and nobody's wait, place in line or count of passes changes.
+  claim identical(self, Meeting { ..old self, outline: @outline })
+  claim @outline.topics == old @outline.topics and @outline.places == old @outline.places
+  claim @outline.active == topic
+
+  @outline.set_active(topic)
+}
+
 // Time that's been spoken goes with its thread, to whichever topic that ends up under.
 pub fn Meeting.rearrange(edit self, how: Rearrangement, item: Item, target: Item) -> Item {
   require @outline.has(item), @outline.has(target)

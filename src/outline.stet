@@ -21,7 +21,14 @@ pub data Topic { title: Label, is_parked: Bool = false, allowance: Seconds? = no
 // the top of a thread, so a thread that was parked inside it stays parked when it's brought back.
 pub data Place { topic: TopicId, parent: RequestId?, depth: Size, is_parked: Bool = false }
 
-pub type Outline { pub readonly topics: List<Topic> = [], pub readonly places: List<Place> = [] }
+pub type Outline {
+  pub readonly topics: List<Topic> = [],
+  pub readonly places: List<Place> = [],
+  // While there is one, only its hands are proposed. It may be parked.
+  pub readonly active: TopicId? = none,
+}
+  claim if @active is some(topic) { topic < @topics.size }
+
   // Every request is under one topic.
   claim every place in @places { place.topic < @topics.size }
 
@@ -49,6 +56,17 @@ pub fn Outline.retitle(edit self, topic: TopicId, title: Label) { @topics[topic]
 
 pub fn Outline.set_allowance(edit self, topic: TopicId, allowance: Seconds?) {
   @topics[topic].allowance = allowance
+}
+
+pub fn Outline.set_active(edit self, topic: TopicId?) {
+  require if topic is some(id) { id < @topics.size }
+
+  @active = topic
+}
+
+// Says whether a topic is active, and the request is under another one.
+pub fn Outline.is_elsewhere(self, id: RequestId) -> Bool {
+  @active is some(topic) and @places[id].topic != topic
 }
 
 pub fn Outline.add_request(edit self, under: Item) -> RequestId {

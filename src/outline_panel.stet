@@ -29,7 +29,12 @@ fn outline_panel(edit app: App, proposed: RequestId?) {
 
 fn topic_row(app: App, topic: TopicId) {
   title = Run { text: app.meeting.outline.topics[topic].title, style: strong }
-  spread([parked_tag(app, :topic(topic)), title], topic_time(app.meeting, topic))
+  tag = Run {
+    text: if app.meeting.outline.active == topic { "[active] " } else { "" },
+    style: live,
+  }
+
+  spread([tag, parked_tag(app, :topic(topic)), title], topic_time(app.meeting, topic))
 }
 
 fn topic_time(meeting: Meeting, topic: TopicId) -> Run {
@@ -62,11 +67,12 @@ fn parked_tag(app: App, item: Item) -> Run {
 }
 
 fn request_status(app: App, id: RequestId, is_proposed: Bool) -> Run {
-  request = app.meeting.requests[id]
+  (request, outline) = (app.meeting.requests[id], app.meeting.outline)
   wait = minutes(app.meeting.hand_wait(id))
   match request.state {
     :raised if is_proposed => Run { text: "next {wait}", style: upcoming }
-    :raised if not app.meeting.is_open(id) => Run { text: "parked {wait}", style: parked }
+    :raised if outline.is_set_aside(id) => Run { text: "parked {wait}", style: parked }
+    :raised if outline.is_elsewhere(id) => Run { text: "other topic {wait}", style: elsewhere }
     :raised => Run { text: "waiting {wait}" }
     :lowered => Run { text: "lowered", style: Style { dim: true, strike: true } }
     :called(_) if app.meeting.speaking() == id => Run {

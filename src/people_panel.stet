@@ -67,7 +67,7 @@ fn person_cell(meeting: Meeting, person: PersonId, column: Size) {
   style = if meeting.is_speaking(person) {
     live
   } else if is_waiting and not meeting.has_open_hand(person) {
-    parked
+    if has_unparked_hand(meeting, person) { elsewhere } else { parked }
   } else if is_waiting and meeting.is_at_limit(person) {
     urgent
   } else {
@@ -75,4 +75,13 @@ fn person_cell(meeting: Meeting, person: PersonId, column: Size) {
   }
 
   ui.label(text, style: style, align: people_columns[column].align)
+}
+
+fn has_unparked_hand(meeting: Meeting, person: PersonId) -> Bool {
+  for id, request in meeting.requests {
+    is_theirs = request.person == person and request.state is :raised
+    if is_theirs and not meeting.outline.is_set_aside(id) { return true }
+  }
+
+  false
 }

@@ -16,6 +16,7 @@ spec fn Meeting.could_be_called(self, person: Int) -> Bool {
     @requests[id].person == person
       and @requests[id].state is :raised
       and not @outline.is_under_parking(id)
+      and (@outline.active is none or @outline.active == @outline.places[id].topic)
   }
 }
 

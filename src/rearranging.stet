@@ -34,7 +34,7 @@ spec fn Outline.is_directly_under(self, id: RequestId, item: Item) -> Bool {
 // The thread keeps its shape, and stays parked if its own top is.
 pub fn Outline.move_thread(edit self, top: RequestId, under: Item) {
   require top < @places.size, @has(under)
-  claim @places.size == old @places.size and @topics == old @topics
+  claim @places.size == old @places.size and @topics == old @topics and @active == old @active
   claim fails == (under is :request(target) and (old self).descends(target, top))
 
   // The whole thread goes to the new topic, and its speaking time with it. Nothing else moves.
@@ -68,7 +68,7 @@ pub fn Outline.move_thread(edit self, top: RequestId, under: Item) {
 // two discussions of one point become one, and no deeper than they were.
 pub fn Outline.merge_threads(edit self, top: RequestId, into: RequestId) {
   require top < @places.size, into < @places.size
-  claim @places.size == old @places.size and @topics == old @topics
+  claim @places.size == old @places.size and @topics == old @topics and @active == old @active
   claim fails == (old self).descends(into, top)
   claim if succeeds {
     every id, before in old @places {
@@ -109,7 +109,13 @@ pub fn Outline.move_topic(edit self, from: TopicId, to: TopicId) {
     @topics[@places[id].topic] == (old @topics)[before.topic]
   }
 
+  // The same topic is active, even if another is just like it.
+  claim (@active is none) == (old @active is none) and (@active == to) == (old @active == from)
+  claim if @active is some(now) and old @active is some(was) { @topics[now] == (old @topics)[was] }
+  claim every id in 0..@places.size { @is_elsewhere(id) == (old self).is_elsewhere(id) }
+
   @topics.insert(to, @topics.remove(from))
+  @active = @active.map(topic => after_move(topic, from, to))
   @places = @places.map(place => Place { ..place, topic: after_move(place.topic, from, to) })
 }
 
@@ -143,6 +149,15 @@ pub fn Outline.merge_topics(edit self, from: TopicId, into: TopicId) -> TopicId 
     }
   }
 
+  // It's active if either was. Otherwise the same topic is active as before, or none.
+  claim if succeeds {
+    match old @active {
+      some(was) if was == from or was == into => @active == result
+      some(was) => @active is some(now) and now == if was > from { was - 1 } else { was }
+      none => @active is none
+    }
+  }
+
   // It has the sum of any allowances.
   claim if succeeds {
     (one, other) = ((old @topics)[from].allowance, (old @topics)[into].allowance)
@@ -158,6 +173,7 @@ pub fn Outline.merge_topics(edit self, from: TopicId, into: TopicId) -> TopicId 
 
   @topics[into].title = "{@topics[into].title} + {@topics[from].title}"
   _ = @topics.remove(from)
+  @active = @active.map(topic => after_merge(topic, from, into))
   @places = @places.map(place => Place { ..place, topic: after_merge(place.topic, from, into) })
   after_merge(into, from, into)
 }

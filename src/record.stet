@@ -78,7 +78,7 @@ fn unheard_line(meeting: Meeting, person: PersonId) -> Text {
 
 fn hand_line(meeting: Meeting, id: RequestId) -> Text {
   title = escape(meeting.outline.topics[meeting.outline.places[id].topic].title)
-  parked = if meeting.is_open(id) { "" } else { ", parked" }
+  parked = if meeting.outline.is_set_aside(id) { ", parked" } else { "" }
   bullet("{request_text(meeting, id)} on {title}, waited {minutes(meeting.hand_wait(id))}{parked}")
 }
 

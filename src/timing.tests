@@ -1,6 +1,7 @@
 // Running a meeting to a timed agenda, from the keyboard.
-import ./desk { Desk, down, escape }
+import ./desk { Desk, down, escape, up }
 import ./meeting { Meeting }
+import ./record
 
 test "a turn counts down to 0:00, and then runs over in red without being stopped" {
   var desk = Desk.new()
@@ -40,4 +41,32 @@ test "merged allowances add up, even past the longest that can be typed" {
 test "an allowance needs a topic" {
   var desk = Desk.new(Meeting.new())
   expect desk.press("b").contains("Press t to add a topic first.")
+}
+
+test "o makes the selected row's topic active, and again leaves none active" {
+  var desk = Desk.new()
+  expect desk.press("p1\r{down}{down}p2\r{down}o").contains("Active: Parks")
+  expect desk.highlighted() == "• Bo next 0:00" and desk.press("").contains("│[active] Parks")
+  expect not desk.press("o").contains("Active") and desk.highlighted() == "• Bo waiting 0:00"
+}
+
+test "a hand in another topic is told from a parked one" {
+  var desk = Desk.new()
+  expect desk.press("o{down}p1\r").contains("Added Ann's point. It waits, since another topic")
+  screen = desk.press("p2\r{down}{down}k")
+  expect screen.contains("other topic 0:00") and screen.contains("parked 0:00")
+  expect screen.contains("Hands are up in other topics.") and not screen.contains("Those in")
+  expect desk.press("\x1b[Hp3\rk").contains("Those in the active topic are parked.")
+  expect desk.press("").contains("│[active] [parked] Buses")
+}
+
+test "calling a hand in another topic passes over only the active topic's hands" {
+  var desk = Desk.new()
+  _ = desk.press("b10\ro{down}p4\r{up}p2\r{down}{down}p1\r{down}{down}\r")
+  screen = desk.wait(10s)
+  meeting = desk.app.meeting
+  expect meeting.time_on(1) == 10 and screen.contains("Active: Buses")
+  expect screen.contains("Topic 10:00 left")
+  expect meeting.people.map(person => person.passes) == [0, 1, 0, 0]
+  expect record.write(meeting).contains("- Di (point) on Parks, waited 0:10\n")
 }

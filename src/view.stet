@@ -16,6 +16,7 @@ const live = Style { color: :green, bold: true }
 const upcoming = Style { color: :cyan, bold: true }
 const urgent = Style { color: :red, bold: true }
 const parked = Style { color: :magenta }
+const elsewhere = Style { color: :blue }
 
 const tick = 250ms
 const notice_time = 8s
@@ -68,6 +69,7 @@ fn keys(edit app: App) {
   if ui.is_pressed(:char('k'), help: "park") and is_in_outline(edit app) { app.toggle_parked() }
   if ui.is_pressed(:char('f')) { app.hides_finished = not app.hides_finished }
 
+  if ui.is_pressed(:char('o')) and is_in_outline(edit app) { app.toggle_active() }
   if ui.is_pressed(:char('l')) { app.open(:pass_limit) }
   if ui.is_pressed(:char('L')) { app.open(:turn_length) }
   if ui.is_pressed(:char('b')) { app.ask_allowance() }

@@ -173,6 +173,7 @@ test "a speaker is still timed after anything but a key for the floor" {
       "l1\r",
       "L0:01\r",
       "b0:01\r",
+      "o",
       "f",
     )
   )
@@ -246,6 +247,7 @@ test "whatever the last action was, u takes back just that, and no waiting time"
       "l1\r",
       "L0:01\r",
       "b0:01\r",
+      "o",
     )
   )
   expect desk.app.meeting != without
