@@ -314,6 +314,8 @@ test "a file that breaks the meeting's rules is refused and left alone" with sce
       (`"topic":0`, `"topic":1`),
       (`"depth":0`, `"parent":0,"depth":1`),
       (`"latest":0`, `"latest":1`),
+      (`"places"`, `"active":1,"places"`),
+      (`"last_ticket"`, `"turn_length":0,"last_ticket"`),
       (`"people"`, "shopping list"),
     )
     damaged = json.encode(saved_meeting()).replace(good, bad)
@@ -374,5 +376,39 @@ test "a bad roster or limit starts no meeting" with scenarios {
     expect run_command("forum --people missing.txt").stderr.contains("no such file")
     expect run_command("forum --max-passes -1").exit_code == 2
     expect read_file("forum/meeting.json") is none
+  })
+}
+
+test "a meeting from before there were agendas opens with no active topic and no lengths"
+    with scenarios {
+  on_machine(() => {
+    write_file(
+      "forum/meeting.json",
+      `{"people":[{"name":"Ann","ticket":1,"waiting_since":1,"passes":0}],"requests":[{"person":0,`
+        + `"kind":"point","note":"","raised_at":1,"state":"raised","spoken":0}],"outline":{"topics":`
+        + `[{"title":"Buses","is_parked":false},{"title":"Parks","is_parked":false}],"places":`
+        + `[{"topic":1,"depth":0,"is_parked":false}]},"clock":4,"timer":"stopped","timed":0,`
+        + `"pass_limit":3,"last_ticket":1}`,
+    )
+    process = open()
+    press(process, "", "next 0:03")
+    process.type_text("q")
+    expect process.wait_for_exit(5s) == 0
+
+    meeting = saved_meeting()
+    expect meeting.outline.active is none and meeting.turn_length is none
+    expect meeting.outline.topics.map(topic => topic.allowance) == [none, none]
+  })
+}
+
+test "the active topic and the lengths survive a kill" with scenarios {
+  on_machine(() => {
+    process = meeting_under_way()
+    press(process, "ob20\rL1:30\r", "Set the turn length")
+    _ = tasks.sleep(1s)
+    process.signal(:kill)
+    _ = tasks.sleep(1s)
+    line = screen(open()).lines()[5].words().list().join(" ")
+    expect line == "Active: Buses Topic 19:49 left Turn 1:19 left"
   })
 }
