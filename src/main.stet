@@ -1,4 +1,4 @@
-// who-speaks-next FOLDER [--people FILE] [--max-passes N]
+// who-speaks-next FOLDER [--people FILE] [--max-passes N] [--agenda FILE] [--turn LENGTH]
 //
 // Runs a meeting on the terminal, and saves it in FOLDER as it goes.
 import cli
@@ -7,22 +7,31 @@ import io
 import screen_io { ScreenIo }
 import terminal
 import extra/term_ui as ui
+import ./agenda
 import ./app { App }
 import ./meeting { Meeting, default_pass_limit }
 import ./record
 import ./roster
 import ./storage
 import ./view
+import ./words { parse_length }
 
 // Keeps a facilitator's outline of raised hands, and proposes who speaks next. The meeting and its
 // record are saved in FOLDER. If FOLDER already has a meeting, that one carries on.
 data Options {
   folder: cli.File,
-  people: cli.File?,  // who is in the room at a new meeting, with a name on each line
-  max_passes: Size?,  // a new meeting's limit on passing someone over, in place of 3
+  people: cli.File?,   // who is in the room at a new meeting, with a name on each line
+  max_passes: Size?,   // a new meeting's limit on passing someone over, in place of 3
+  agenda: cli.File?,   // a new meeting's topics, one on each line, as "Buses" or "Buses | 20"
+  turn: TypedLength?,  // a new meeting's turn length, as 2 or 1:30
 }
 
-Options is cli.Cli { folder as "FOLDER", people as "--people FILE" }
+type TypedLength = Text
+  where parse_length(it) is not none, "must be like 20 or 1:30, from 0:01 to 999:59"
+
+Options is cli.Cli {
+  folder as "FOLDER", people as "--people FILE", agenda as "--agenda FILE", turn as "--turn LENGTH"
+}
 
 // How long the program has to finish after a signal such as SIGTERM.
 const time_to_stop = 5s
@@ -72,8 +81,15 @@ fn run_on_screen(folder: Path, edit app: App) -> ui.Ending {
 fn open_meeting(options: Options) -> App {
   if storage.open(options.folder.path()) is some(saved) {
     var app = App.resume(saved)
-    if options.people is not none or options.max_passes is not none {
-      app.notice.add(" It keeps its own people and limit.")
+    has_people = options.people is not none or options.max_passes is not none
+    has_agenda = options.agenda is not none or options.turn is not none
+    match (has_people, has_agenda) {
+      (false, false) => {}
+      (true, false) => app.notice.add(" It keeps its own people and limit.")
+      (false, true) => app.notice.add(" It keeps its own agenda and turn length.")
+      // Adding this to the usual notice wouldn't fit in 80 columns.
+      (true, true) =>
+        app.notice = "The saved meeting keeps its own people, limit, agenda and turn length."
     }
 
     return app
@@ -82,8 +98,14 @@ fn open_meeting(options: Options) -> App {
   var meeting = Meeting.new()
   meeting.set_pass_limit(options.max_passes else default_pass_limit)
   if options.people is some(file) {
-    roster.add_people(edit meeting, storage.read_roster(file.path()))
+    roster.add_people(edit meeting, storage.read_list(file.path()))
   }
+
+  if options.agenda is some(file) {
+    agenda.add_topics(edit meeting, storage.read_list(file.path()))
+  }
+
+  if options.turn is some(typed) { meeting.set_turn_length(parse_length(typed)) }
 
   App.new(meeting)
 }

@@ -412,3 +412,59 @@ test "the active topic and the lengths survive a kill" with scenarios {
     expect line == "Active: Buses Topic 19:49 left Turn 1:19 left"
   })
 }
+
+test "an agenda and a turn length set up a new meeting, and a saved one keeps its own"
+    with scenarios {
+  on_machine(() => {
+    write_file("agenda.txt", "Buses | 20\r\n\r\nParks\nBudget|1:30\nA | B | 5\n")
+    first = open("forum --agenda agenda.txt --turn 1:30")
+    for text in ["Active: Buses", "20:00 left", "Turn length 1:30"] { press(first, "", text) }
+    press(first, "u", "There's nothing to undo.")
+    first.type_text("q")
+    expect first.wait_for_exit(5s) == 0
+
+    write_file("agenda.txt", "Trees | soon")
+    (options, kept) = each(
+      ("--agenda agenda.txt", "agenda and turn length"),
+      ("--turn 5", "agenda and turn length"),
+      ("--agenda agenda.txt --max-passes 1", "people, limit, agenda and turn length"),
+    )
+    second = open("forum {options}")
+    for text in ["keeps its own {kept}.", "Active: Buses", "20:00 left", "Turn length 1:30"] {
+      press(second, "", text)
+    }
+  })
+}
+
+test "a bad agenda or turn length starts no meeting" with scenarios {
+  on_machine(() => {
+    write_file("agenda.txt", "Buses\nParks | soon")
+    result = run_command("forum --agenda agenda.txt")
+    expect result.exit_code == 1 and result.stderr.contains("line 2 of --agenda has a bad length")
+    expect run_command("forum --agenda missing.txt").stderr.contains("no such file")
+
+    refused = run_command("forum --turn {each("0", "1:5", "1000", "soon")}")
+    expect refused.exit_code == 2 and refused.stderr.contains("from 0:01 to 999:59")
+    expect files_in("forum") == [none, none]
+  })
+}
+
+test "a turn and a topic that ran over are over by as much when it's opened again" with scenarios {
+  on_machine(() => {
+    write_file("agenda.txt", "Buses | 0:05\nParks | 10\nBudget\n")
+    first = open("forum --agenda agenda.txt --turn 0:03")
+    press(first, "pAnn\r ", "Gave Ann the floor.")
+    _ = tasks.sleep(8s)
+    over = ["Active: Buses", "Topic 0:03 over", "Turn 0:05 over"]
+    for text in over { press(first, "", text) }
+    first.type_text("q")
+    expect first.wait_for_exit(5s) == 0 and saved_meeting().timer is :running
+    expect saved_record().contains("## Topics covered\n\n- **Buses**, 0:08 of 0:05\n")
+    expect saved_record().contains("## Topics not reached\n\n- Parks, 10:00 allowed\n- Budget\n")
+
+    second = open()
+    _ = tasks.sleep(5s)
+    press(second, "", "on hold at 0:08")
+    for text in over { press(second, "", text) }
+  })
+}

@@ -79,7 +79,8 @@ fn load(folder: Path) -> Meeting? {
   }
 }
 
-pub fn read_roster(file: Path) -> Text { io.read_text(file) }
+// Reads a roster or an agenda.
+pub fn read_list(file: Path) -> Text { io.read_text(file) }
 
 // The meeting goes first, since the record can be made again from it.
 pub fn save(folder: Path, meeting: Meeting) {

@@ -22,6 +22,12 @@ expect tidy("  Bus \t lanes\n") == "Bus lanes"
 expect tidy("\u{3000}陳怡君\u{3000}") == "陳怡君"
 expect tidy("a\x1b[2Jb") == "a [2Jb"
 
+// Splits a file that someone wrote, in which CR, LF and CRLF each end one line.
+pub fn split_lines(file: Str) -> List<Text> {
+  text = file.trim_prefix("\u{feff}").replace("\r\n", "\n").replace("\r", "\n")
+  text.lines().map(line => "{line}")
+}
+
 // Names that read the same have the same key. Only the key drops what can't be seen, since some of
 // those characters choose how a name is drawn.
 pub fn name_key(name: Str) -> Text {
