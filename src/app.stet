@@ -90,7 +90,7 @@ pub type App {
   }
 
   // Nor does the active topic, whether time has run out or a hand elsewhere is called.
-  claim every pub method except [toggle_active, put_down, undo, redo] {
+  claim every pub method except [toggle_active, next_topic, put_down, undo, redo] {
     @meeting.outline.active == old @meeting.outline.active
   }
 
@@ -348,6 +348,12 @@ pub fn App.toggle_active(edit self) {
   } else {
     @activate(item)
   }
+}
+
+pub fn App.next_topic(edit self) {
+  topic =
+    @meeting.outline.next_topic() else return @refuse("There's no unparked topic to go on to.")
+  @activate(:topic(topic))
 }
 
 // Selects the row, and makes its topic active.

@@ -118,6 +118,7 @@ const all_keys: List<(Text, Text)> = [
   ("m  g", "Move · merge the selected thread or topic"),
   ("k", "Park the selected thread or topic, or bring it back"),
   ("o", "Make the selected topic active, or leave none active"),
+  ("n", "Make the next unparked topic active"),
   ("e", "Edit the selected title, note or name"),
   ("f", "Hide or show finished turns"),
   ("l", "Set how many times someone may be passed over"),

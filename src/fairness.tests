@@ -130,6 +130,17 @@ pub fn Model.seconds_on(self, topic: Int) -> Int {
   @receipts.count(hand => @topic_of(hand) == topic)
 }
 
+// Returns the position of the topic that `n` goes on to.
+pub fn Model.next_topic(self) -> Int? {
+  var is_past_active = @active is none
+  for position, topic in @agenda {
+    if is_past_active and not @parked_topics.has(topic) { return position }
+    if topic == @active { is_past_active = true }
+  }
+
+  none
+}
+
 // This follows README.md's table, a row at a time.
 fn Model.score(self, id: Int, used: Int) -> Int {
   (hand, chain) = (@hands[id], @chain(id))

@@ -22,6 +22,7 @@ type Key =
   | carry(Rearrangement, u8)
   | agree(u8)
   | activate
+  | next_topic
   | turn_length(u8)
   | allow(u8)
   | retype(is_a_name: Bool)
@@ -140,6 +141,11 @@ fn Room.press(edit self, key: Key) {
       position = model.row_number(model.topic_row(item))
       @act(:activate(if model.agenda[position] == model.active { none } else { position }))
     }
+    :next_topic => {
+      _ = @desk.press("n")
+      if model.next_topic() is some(position) { @act(:activate(u8(position))) }
+      expect @selected() == (model.next_topic().map(position => Item.topic(position)) else item)
+    }
     :turn_length(seconds) => {
       _ = @desk.press("L{typed_length(seconds)}\r")
       @act(:turn_length(seconds))
@@ -171,7 +177,10 @@ fn Room.press(edit self, key: Key) {
 
   expect @desk.app.meeting == @pair.real
   @pair.expect_agreement()
-  if key is not :select(_) | :space | :enter(_) | :carry(_, _) { @expect_still_on(item, model) }
+  if key is not :select(_) | :space | :enter(_) | :carry(_, _) | :next_topic {
+    @expect_still_on(item, model)
+  }
+
   screen = @desk.press("")
   @expect_true_floor(screen)
   @expect_true_agenda_line(screen)

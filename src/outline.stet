@@ -64,6 +64,23 @@ pub fn Outline.set_active(edit self, topic: TopicId?) {
   @active = topic
 }
 
+// Returns the first unparked topic after the active one, or from the top if none is active.
+pub fn Outline.next_topic(self) -> TopicId? {
+  claim if result is some(next) { next < @topics.size and @is_still_to_come(next) }
+  claim every topic in 0..@topics.size {
+    if @is_still_to_come(topic) { result is some(next) and next <= topic }
+  }
+
+  start = if @active is some(topic) { topic + 1 } else { 0 }
+  start + try @topics[start..].find_where(topic => not topic.is_parked)
+}
+
+spec fn Outline.is_still_to_come(self, topic: Int) -> Bool {
+  require 0 <= topic < @topics.size
+
+  not @topics[topic].is_parked and if @active is some(now) { topic > now } else { true }
+}
+
 // Says whether a topic is active, and the request is under another one.
 pub fn Outline.is_elsewhere(self, id: RequestId) -> Bool {
   @active is some(topic) and @places[id].topic != topic

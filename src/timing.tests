@@ -1,7 +1,27 @@
 // Running a meeting to a timed agenda, from the keyboard.
+import ./agenda { add_topics }
 import ./desk { Desk, down, escape, up }
 import ./meeting { Meeting }
+import ./proposal { propose }
 import ./record
+import ./roster { add_people }
+
+const home = "\x1b[H"
+const end = "\x1b[F"
+
+fn desk_with(agenda: Str) -> Desk {
+  var meeting = Meeting.new()
+  add_people(edit meeting, "Ann\nBo\nCy\nDi")
+  add_topics(edit meeting, agenda) catch _ { panic("it's a good agenda") }
+  Desk.new(meeting)
+}
+
+// Returns the line under the top panels, with single spaces in it.
+fn Desk.agenda_line(edit self) -> Text { @press("").lines()[5].words().list().join(" ") }
+
+fn Desk.proposed(self) -> Text? {
+  propose(@app.meeting).map(id => "{@app.meeting.name_on(id)}")
+}
 
 test "a turn counts down to 0:00, and then runs over in red without being stopped" {
   var desk = Desk.new()
@@ -35,7 +55,7 @@ test "b sets the allowance of the selected row's topic, and the outline shows it
 
 test "merged allowances add up, even past the longest that can be typed" {
   var desk = Desk.new()
-  expect desk.press("b999:59\r{down}b999:59\rg\x1b[H\r").contains("0:00 of 1999:58")
+  expect desk.press("b999:59\r{down}b999:59\rg{home}\r").contains("0:00 of 1999:58")
 }
 
 test "an allowance needs a topic" {
@@ -56,7 +76,7 @@ test "a hand in another topic is told from a parked one" {
   screen = desk.press("p2\r{down}{down}k")
   expect screen.contains("other topic 0:00") and screen.contains("parked 0:00")
   expect screen.contains("Hands are up in other topics.") and not screen.contains("Those in")
-  expect desk.press("\x1b[Hp3\rk").contains("Those in the active topic are parked.")
+  expect desk.press("{home}p3\rk").contains("Those in the active topic are parked.")
   expect desk.press("").contains("│[active] [parked] Buses")
 }
 
@@ -69,4 +89,60 @@ test "calling a hand in another topic passes over only the active topic's hands"
   expect screen.contains("Topic 10:00 left")
   expect meeting.people.map(person => person.passes) == [0, 1, 0, 0]
   expect record.write(meeting).contains("- Di (point) on Parks, waited 0:10\n")
+}
+
+test "a hand in another topic waits uncounted until n brings it on, and the speaker carries on" {
+  var desk = desk_with("Buses\nParks")
+  expect desk.press("l1\r{down}p1\r{up}p2\rp3\r ").contains("Gave Bo the floor.")
+  _ = desk.wait(10s)
+  expect desk.press(" ").contains("Gave Cy the floor.")
+  screen = desk.wait(10s)
+  expect desk.proposed() is none and screen.contains("Hands are up in other topics.")
+  expect screen.words().list().join(" ").contains("1 Ann - 0:20 0/1")
+
+  _ = desk.press("n")
+  expect desk.highlighted() == "[active] Parks 0:00" and desk.proposed() == "Ann"
+  _ = desk.wait(5s)
+  before = copy desk.app.meeting
+  expect before.time_on(0) == 25 and before.time_on(1) == 0
+
+  expect desk.press("n").contains("There's no unparked topic") and desk.app.meeting == before
+  expect desk.press("u").contains("Undone: Made the topic Parks active.")
+}
+
+test "with none active, n starts at the first unparked topic, wherever the highlight is" {
+  var desk = desk_with("Buses\nParks\nBudget")
+  _ = desk.press("ok{end}{each("", "\t")}n")
+  expect desk.agenda_line() == "Active: Parks" and desk.app.selected == :topic(1)
+
+  var empty = desk_with("")
+  expect empty.press("n").contains("There's no unparked topic")
+  expect empty.press("o").contains("Press t to add a topic first.")
+}
+
+test "the active topic and the allowances follow merges, undo, parking and moves" {
+  var desk = desk_with("Buses | 10\nParks | 5\nBudget")
+  _ = desk.press("g{down}\r")
+  expect desk.agenda_line() == "Active: Parks + Buses Topic 15:00 left"
+  _ = desk.press("{down}g{up}\r")
+  expect desk.agenda_line() == "Active: Parks + Buses + Budget Topic 15:00 left"
+  _ = desk.press("uu")
+  expect desk.agenda_line() == "Active: Buses Topic 10:00 left"
+  expect desk.highlighted() == "Parks 0:00 of 5:00"
+
+  _ = desk.press("kn")
+  expect desk.agenda_line() == "Active: Budget"
+  _ = desk.press("m{home}\r")
+  expect desk.agenda_line() == "Active: Budget" and desk.app.meeting.outline.active == 0
+  _ = desk.press("o")
+  expect desk.app.meeting.outline.active is none
+}
+
+test "at 80 by 24 every key's help is in sight, and ? lists the agenda's keys" {
+  var desk = Desk.new()
+  expect desk.press("").contains("n next topic") and desk.press("").contains("q quit")
+  screen = desk.press("?").words().list().join(" ")
+  for text in ["o Make the selected", "n Make the next", "b L Set the selected", "Esc closes"] {
+    expect screen.contains(text)
+  }
 }

@@ -69,6 +69,7 @@ fn keys(edit app: App) {
   if ui.is_pressed(:char('k'), help: "park") and is_in_outline(edit app) { app.toggle_parked() }
   if ui.is_pressed(:char('f')) { app.hides_finished = not app.hides_finished }
 
+  if ui.is_pressed(:char('n'), help: "next topic") { app.next_topic() }
   if ui.is_pressed(:char('o')) and is_in_outline(edit app) { app.toggle_active() }
   if ui.is_pressed(:char('l')) { app.open(:pass_limit) }
   if ui.is_pressed(:char('L')) { app.open(:turn_length) }
