@@ -2,6 +2,7 @@
 // the program. It keeps a queue of people, and a receipt for each second.
 import json
 import random
+import ./last_round { first_timers, is_last_round }
 import ./meeting { Kind, Meeting }
 import ./outline { Item }
 import ./proposal { propose, wronged_by }
@@ -161,11 +162,36 @@ fn Model.score(self, id: Int, used: Int) -> Int {
   score
 }
 
-// It goes down the line, and a later hand has to do better than the best so far.
+// Lists them from the front of the line.
+pub fn Model.first_timers(self) -> List<Int> {
+  topic = @active else return []
+  heard =
+    Set.of(@receipts.filter(hand => @topic_of(hand) == topic).map(hand => @hands[hand].person))
+  asking = Set.of(@open_hands().map(hand => @hands[hand].person))
+  asking.difference(heard).keys().sorted_by(person => @position(person))
+}
+
+// It sets a turn aside for each first-timer, and sees whether any time is to spare.
+pub fn Model.is_last_round(self) -> Bool {
+  topic = @active else return false
+  waiting = @first_timers()
+  var spare = @allowances[topic] - @seconds_on(topic)
+  for _ in waiting { spare -= @turn else 0 }
+  @allowances[topic] > 0 and not waiting.is_empty() and spare <= 0
+}
+
 pub fn Model.proposal(self) -> Int? {
+  open = @open_hands()
+  if not @is_last_round() { return @best_of(open) }
+  waiting = @first_timers()
+  @best_of(open.filter(hand => waiting.has(@hands[hand].person))) else @best_of(open)
+}
+
+// It goes down the line, and a later hand has to do better than the best so far.
+fn Model.best_of(self, hands: [Int]) -> Int? {
   (used, due) = (@seconds_by_person(), @due())
   var best: Int? = none, best_score = 0
-  for hand in @open_hands().sorted_by(open => @position(@hands[open].person)) {
+  for hand in hands.sorted_by(open => @position(@hands[open].person)) {
     if not @wronged(hand, due).is_empty() { continue }
     score = @score(hand, used[@hands[hand].person])
     if best is none or score > best_score { (best, best_score) = (hand, score) }
@@ -433,6 +459,8 @@ pub fn Pair.expect_agreement(self) {
   }
 
   expect real.outline.active.map(position => model.agenda[position]) == model.active
+  expect first_timers(real).map(person => Int(person)) == model.first_timers()
+  expect is_last_round(real) == model.is_last_round()
   open = model.open_hands()
   expect if propose(real) is some(id) { open.has(id) } else { open.is_empty() }
   expect propose(real) == model.proposal()
@@ -501,6 +529,39 @@ test "a long forum of thirty agrees with the model" {
     expect pair.model.queue.all(waiter => waiter.overtaken <= pair.real.pass_limit)
   }
 
+  pair.expect_true_warnings()
+  pair.expect_true_record()
+}
+
+test "a long forum with a timed agenda agrees with the model, through many last rounds" {
+  set_time_limit(120s)
+  var rng = random.new(each(1, 2, 3)), pair = Pair.new(people: 12), overruled = 0
+  pair.apply(:agree(each(1, 3)))
+  pair.apply(:activate(0))
+  for _ in 0..400 {
+    (a, b) = (u8(rng.below(256)), u8(rng.below(256)))
+    pair.apply(match rng.below(100) {
+      0..=34 => :raise(a, Kind.all[rng.below(3)], b)
+      35..=51 => :follow_proposal
+      52..=69 => :wait(a % 32)
+      70..=76 => :activate(if b < 224 { a } else { none })
+      77..=82 => :allow(a, b)
+      83..=85 => :turn_length(b % 64)
+      86..=90 => :park(a, b < 32)
+      91..=94 => :move(a, b)
+      95 => :merge(a, b)
+      96..=97 => :lower(a)
+      98 => :end_turn
+      else => :restart
+    })
+
+    pair.expect_agreement()
+    expect pair.model.queue.all(waiter => waiter.overtaken <= pair.real.pass_limit)
+    if pair.model.proposal() != pair.model.best_of(pair.model.open_hands()) { overruled += 1 }
+  }
+
+  // The last round has to have made a difference, or this would test little.
+  expect overruled > 0
   pair.expect_true_warnings()
   pair.expect_true_record()
 }

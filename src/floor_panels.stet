@@ -47,6 +47,10 @@ fn agenda_line(meeting: Meeting) {
   ui.row(gap: 2, () => {
     if meeting.outline.active is some(topic) {
       ui.label("Active: {meeting.outline.topics[topic].title}", style: strong, width: :fill)
+      if is_last_round(meeting) {
+        ui.label("Last round", style: Style { color: :yellow, bold: true })
+      }
+
       if meeting.time_left(topic) is some(left) { countdown("Topic", left) }
     } else {
       ui.label("No active topic", style: muted, width: :fill)

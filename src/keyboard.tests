@@ -291,6 +291,7 @@ fn Room.expect_true_agenda_line(self, screen: Str) {
   var parts = List<Text>()
   if model.active is some(topic) {
     parts.push("Active: {model.titles[topic]}")
+    if model.is_last_round() { parts.push("Last round") }
     (allowed, used) = (model.allowances[topic], model.seconds_on(topic))
     if allowed > 0 { parts.push("Topic {time_left(allowed, used)}") }
   }

@@ -1,4 +1,6 @@
-// Who should speak next. A score ranks the open hands, and the agreed limit overrules the score.
+// Who should speak next. A score ranks the open hands. The last round overrules the score, and the
+// agreed limit overrules both.
+import ./last_round { awaits_a_first_word, first_timers, is_last_round, time_is_short }
 import ./meeting { Meeting, PersonId }
 import ./outline { RequestId }
 
@@ -78,6 +80,13 @@ spec fn wins_a_tie(meeting: Meeting, id: RequestId, other: RequestId) -> Bool {
   place < rival or (place == rival and id < other)
 }
 
+// It's the last round, and this is a first-timer's hand.
+spec fn goes_first(meeting: Meeting, id: RequestId) -> Bool {
+  require id < meeting.requests.size
+
+  time_is_short(meeting) and awaits_a_first_word(meeting, meeting.requests[id].person)
+}
+
 pub fn propose(meeting: Meeting) -> RequestId? {
   // There's a proposal whenever there's an open hand, and it's one of them.
   claim if result is some(id) {
@@ -89,12 +98,17 @@ pub fn propose(meeting: Meeting) -> RequestId? {
   // It passes over nobody who has reached the limit.
   claim if result is some(id) { keeps_the_limit(meeting, id) }
 
-  // No other open hand that keeps the limit ranks above it.
+  // No other open hand that keeps the limit ranks above it. Those that go first rank above the
+  // rest.
   claim if result is some(id) {
     every other in 0..meeting.requests.size {
       if other != id and meeting.is_open(other) and keeps_the_limit(meeting, other) {
         (score, rival) = (merits(meeting, id).score(), merits(meeting, other).score())
-        score > rival or (score == rival and wins_a_tie(meeting, id, other))
+        if goes_first(meeting, id) == goes_first(meeting, other) {
+          score > rival or (score == rival and wins_a_tie(meeting, id, other))
+        } else {
+          goes_first(meeting, id)
+        }
       }
     }
   }
@@ -138,7 +152,11 @@ pub fn propose(meeting: Meeting) -> RequestId? {
     if meeting.is_open(id) and keeps_the_limit(meeting, id) { allowed.has(id) }
   }
 
-  allowed.min_by(id => (-merits(meeting, id).score(), place_of(meeting, id), id))
+  favored = if is_last_round(meeting) { first_timers(meeting) } else { [] }
+  allowed.min_by(id => {
+    round = if favored.has(meeting.requests[id].person) { 0 } else { 1 }
+    (round, -merits(meeting, id).score(), place_of(meeting, id), id)
+  })
 }
 
 fn place_of(meeting: Meeting, id: RequestId) -> Int {
