@@ -1,5 +1,6 @@
 // The state of the interface, and what the facilitator can do to it. There are no ports here.
 import ./history { History }
+import ./last_round { awaits_a_first_word, first_timers }
 import ./meeting { Kind, Meeting, Person, PersonId, Request }
 import ./outline { IntoItself, Item, Mismatched, Rearrangement, Renumbering, RequestId, TopicId }
 import ./picker { Choice }
@@ -21,6 +22,7 @@ pub type Dialog =
   | turn_length
   | allowance(TopicId)
   | confirm_floor(RequestId)
+  | confirm_topic(row: Item)
   | help
 
 // What's been entered in the dialog.
@@ -90,8 +92,17 @@ pub type App {
   }
 
   // Nor does the active topic, whether time has run out or a hand elsewhere is called.
-  claim every pub method except [toggle_active, next_topic, put_down, undo, redo] {
+  claim every pub method except [toggle_active, next_topic, leave_anyway, put_down, undo, redo] {
     @meeting.outline.active == old @meeting.outline.active
+  }
+
+  // No first-timer is left behind for another topic, unless the facilitator confirms that.
+  claim every pub method except [leave_anyway, put_down, undo, redo] {
+    every person in 0..old @meeting.people.size {
+      if awaits_a_first_word(old @meeting, person) {
+        @meeting.outline.active is none or @meeting.outline.active == old @meeting.outline.active
+      }
+    }
   }
 
   // Only the keys for the floor start, hold or end a turn, so nothing else stops a speaker's time.
@@ -341,19 +352,57 @@ pub fn App.toggle_parked(edit self) {
 }
 
 pub fn App.toggle_active(edit self) {
+  claim match old @selected {
+    none => identical(@meeting, old @meeting)
+    some(row) if (old @meeting).outline.topic_of(row) == old @meeting.outline.active =>
+      @meeting.outline.active is none
+    some(row) => @has_headed_for(row, old @meeting)
+  }
+
   item = @selected else return @refuse("Press t to add a topic first.")
   if @meeting.outline.topic_of(item) == @meeting.outline.active {
     @meeting.set_active(none)
     @finish("Left no topic active.")
   } else {
-    @activate(item)
+    @head_for(item)
   }
 }
 
 pub fn App.next_topic(edit self) {
+  claim if (old @meeting).outline.next_topic() is some(topic) {
+    @has_headed_for(:topic(topic), old @meeting)
+  } else {
+    identical(@meeting, old @meeting) and @selected == old @selected
+  }
+
   topic =
     @meeting.outline.next_topic() else return @refuse("There's no unparked topic to go on to.")
-  @activate(:topic(topic))
+  @head_for(:topic(topic))
+}
+
+// The row is selected and its topic is active, unless there were first-timers. Then it only asks.
+spec fn App.has_headed_for(self, row: Item, before: Meeting) -> Bool {
+  if any person in 0..before.people.size { awaits_a_first_word(before, person) } {
+    @dialog == :confirm_topic(row) and identical(@meeting, before)
+  } else {
+    @selected == row
+      and before.outline.has(row)
+      and @meeting.outline.active == before.outline.topic_of(row)
+  }
+}
+
+fn App.head_for(edit self, row: Item) {
+  if first_timers(@meeting).is_empty() { @activate(row) } else { @open(:confirm_topic(row)) }
+}
+
+// Answers yes to that question.
+pub fn App.leave_anyway(edit self) {
+  claim old @dialog is some(:confirm_topic(row))
+    and @selected == row
+    and @meeting.outline.active == (old @meeting).outline.topic_of(row)
+
+  some(:confirm_topic(row)) = @dialog else panic("the warning is on the screen")
+  @activate(row)
 }
 
 // Selects the row, and makes its topic active.

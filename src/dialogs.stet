@@ -23,6 +23,7 @@ fn show_dialog(edit app: App, dialog: Dialog) {
       if length_dialog(edit app, title, topic.allowance) { app.set_allowance(id) }
     }
     :confirm_floor(id) => floor_dialog(edit app, id)
+    :confirm_topic(row) => topic_dialog(edit app, app.meeting.outline.topic_of(row))
   }
 }
 
@@ -104,6 +105,22 @@ fn floor_dialog(edit app: App, id: RequestId) {
     ui.text("That goes past the agreed limit for {names.join(", ")}.")
     if ui.is_pressed(:char('y')) { app.overrule() }
     dialog_footer(edit app, "y gives the floor")
+  })
+}
+
+// The timer runs on meanwhile, so the speaker's name may drop out, even if it's the only one.
+fn topic_dialog(edit app: App, topic: TopicId) {
+  names = first_timers(app.meeting).map(person => app.meeting.people[person].name)
+  title = "Go on to {app.meeting.outline.topics[topic].title} anyway?"
+  ui.dialog("topic", title, width: :fixed(68), () => {
+    if names.is_empty() {
+      ui.text("Nobody is waiting for a first word now.")
+    } else {
+      ui.text("Still waiting for a first word on the active topic:\n{names.join(", ")}.")
+    }
+
+    if ui.is_pressed(:char('y')) { app.leave_anyway() }
+    dialog_footer(edit app, "y goes on")
   })
 }
 

@@ -21,8 +21,8 @@ type Key =
   | park
   | carry(Rearrangement, u8)
   | agree(u8)
-  | activate
-  | next_topic
+  | activate(confirms: Bool)
+  | next_topic(confirms: Bool)
   | turn_length(u8)
   | allow(u8)
   | retype(is_a_name: Bool)
@@ -136,15 +136,16 @@ fn Room.press(edit self, key: Key) {
       _ = @desk.press("l{limit % 4}\r")
       @act(:agree(limit))
     }
-    :activate => {
-      _ = @desk.press("o")
+    :activate(confirms) => {
       position = model.row_number(model.topic_row(item))
-      @act(:activate(if model.agenda[position] == model.active { none } else { position }))
+      is_active = model.agenda[position] == model.active
+      _ = @change_topic("o", if is_active { none } else { position }, confirms)
     }
-    :next_topic => {
-      _ = @desk.press("n")
-      if model.next_topic() is some(position) { @act(:activate(u8(position))) }
-      expect @selected() == (model.next_topic().map(position => Item.topic(position)) else item)
+    :next_topic(confirms) => if model.next_topic() is some(position) {
+      has_gone_on = @change_topic("n", u8(position), confirms)
+      expect @selected() == if has_gone_on { :topic(position) } else { item }
+    } else {
+      expect @desk.press("n").contains("no unparked topic") and @selected() == item
     }
     :turn_length(seconds) => {
       _ = @desk.press("L{typed_length(seconds)}\r")
@@ -177,7 +178,7 @@ fn Room.press(edit self, key: Key) {
 
   expect @desk.app.meeting == @pair.real
   @pair.expect_agreement()
-  if key is not :select(_) | :space | :enter(_) | :carry(_, _) | :next_topic {
+  if key is not :select(_) | :space | :enter(_) | :carry(_, _) | :next_topic(_) {
     @expect_still_on(item, model)
   }
 
@@ -219,6 +220,23 @@ fn Room.call(edit self, item: Item, confirms: Bool) {
   }
 
   @act(:overrule(number))
+}
+
+// There's a warning just when first-timers would be left for another topic, and it names them all.
+// Returns false if that's declined.
+fn Room.change_topic(edit self, key: Str, position: u8?, confirms: Bool) -> Bool {
+  names = @pair.model.first_timers().map(person => "P{person}.")
+  is_warned = position is not none and not names.is_empty()
+  screen = @desk.press(key)
+  expect screen.contains("anyway?") == is_warned
+  if is_warned {
+    expect screen.contains("│ {names.join(", ")}. ") and @desk.app.meeting == @pair.real
+    _ = @desk.press(if confirms { "y" } else { escape })
+    if not confirms { return false }
+  }
+
+  @act(:activate(position))
+  true
 }
 
 // Inside a parked thread, the key works only on a row that was parked itself.
@@ -422,6 +440,32 @@ test "a long meeting at the keyboard agrees with the model" {
       83..=85 => :retype(is_heads)
       86 => :hide
       87..=94 => :undo
+      else => :redo
+    })
+  }
+
+  room.pair.expect_true_record()
+}
+
+test "so does a long meeting with a timed agenda" {
+  set_time_limit(120s)
+  var rng = random.new(each(1, 2, 3)), room = Room.new()
+  for key in [Key.agree(1), :next_topic(true), :allow(120), :turn_length(30)] { room.press(key) }
+  for _ in 0..200 {
+    (number, is_heads) = (u8(rng.below(256)), rng.below(2) == 0)
+    if rng.below(2) == 0 { room.press(:select(u8(rng.below(256)))) }
+    room.press(match rng.below(100) {
+      0..=26 => :raise(number, Kind.all[rng.below(3)])
+      27..=39 => :wait(number % 64)
+      40..=47 => :space
+      48..=54 => :enter(is_heads)
+      55..=62 => :activate(is_heads)
+      63..=69 => :next_topic(is_heads)
+      70..=75 => :allow(number)
+      76..=78 => :turn_length(number % 64)
+      79..=82 => :park
+      83..=87 => :carry(if number < 192 { :move } else { :merge }, number)
+      88..=95 => :undo
       else => :redo
     })
   }

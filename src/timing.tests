@@ -211,3 +211,61 @@ test "running out of time stops nothing, and shows in red" {
   expect desk.shows_in_red("0:03 over") and desk.shows_in_red("0:05 over")
   expect desk.app.meeting.timer is :running
 }
+
+// Ann has spoken on Buses and has another hand up, behind Cy's and Bo's. Di's is parked.
+fn desk_with_first_timers() -> Desk {
+  var desk = desk_with("Buses\nParks")
+  _ = desk.press("p1\rp3\rp2\rp4\r{down.repeat(4)}k{home}{down}\r")
+  _ = desk.wait(5s)
+  _ = desk.press("p1\rs")
+  desk
+}
+
+test "leaving first-timers behind takes a warning, and they lose nothing by it" {
+  var desk = desk_with_first_timers()
+  expect desk.press(each("n", "{end}o")).contains("Go on to Parks anyway?")
+  for key in [" ", "\r", "n"] {
+    expect desk.press(key).contains("│ Cy, Bo. ") and desk.agenda_line() == "Active: Buses"
+  }
+
+  _ = desk.press("y")
+  expect desk.agenda_line() == "Active: Parks" and desk.highlighted() == "[active] Parks 0:00"
+  _ = desk.wait(30s)
+  screen = desk.press("{home}o").words().list().join(" ")
+  expect desk.proposed() == "Cy" and screen.contains("[parked] Di parked 0:35")
+  expect screen.contains("3 Cy - 0:35 0/3") and screen.contains("2 Bo - 0:35 0/3")
+}
+
+test "nothing but y says yes to that warning" {
+  var warned = desk_with_first_timers()
+  _ = warned.press("n")
+  for byte in 0..128 {
+    var desk = copy warned
+    _ = desk.press("{Char(u8(byte))}")
+    expect (desk.app.meeting != warned.app.meeting) == (byte == 'y')
+  }
+
+  _ = warned.press(escape)
+  expect warned.agenda_line() == "Active: Buses" and warned.highlighted() == "• Ann spoke 0:05"
+}
+
+test "leaving no topic active takes no warning" {
+  var desk = desk_with_first_timers()
+  expect desk.press("o").contains("Left no topic active.")
+}
+
+test "the warning stays open when its only name, the speaker's, drops out" {
+  var desk = desk_with("Buses\nParks")
+  expect desk.press("p1\rp1\r n").contains("│ Ann. ")
+  expect desk.wait(1s).contains("Nobody is waiting for a first word now.")
+  expect desk.press("y").contains("Active: Parks")
+}
+
+test "the warning has room to name thirty first-timers" {
+  var desk = desk_with("Buses\nParks")
+  names = List.filled_by(30, number => "Participant{number + 10}")
+  for name in names { _ = desk.press("p{name}\r") }
+  screen = desk.press("n")
+  expect names.all(name => screen.contains("{name},") or screen.contains("{name}."))
+  expect screen.contains("y goes on")
+}

@@ -4,7 +4,7 @@ part floor_panels, outline_panel, people_panel, dialogs
 import extra/term_ui as ui
 import extra/tui { Run, Style }
 import ./app { App, Dialog }
-import ./last_round { is_last_round }
+import ./last_round { first_timers, is_last_round }
 import ./meeting { Kind, Meeting, PersonId }
 import ./outline { Item, Rearrangement, RequestId, TopicId }
 import ./picker { Choice }

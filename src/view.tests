@@ -174,7 +174,7 @@ test "a speaker is still timed after anything but a key for the floor" {
       "L0:01\r",
       "b0:01\r",
       "o",
-      "n",
+      "ny",
       "f",
     )
   )
@@ -249,7 +249,7 @@ test "whatever the last action was, u takes back just that, and no waiting time"
       "L0:01\r",
       "b0:01\r",
       "o",
-      "n",
+      "ny",
     )
   )
   expect desk.app.meeting != without
