@@ -1,7 +1,7 @@
 // Rules that span several calls. Nothing runs these, and they're here to be proved.
 import ./app { App, Carried }
 import ./meeting { Meeting, PersonId }
-import ./outline { Item, Rearrangement, TopicId }
+import ./outline { Item, Rearrangement, RequestId, TopicId }
 import ./proposal { propose }
 import ./words { Seconds }
 
@@ -14,6 +14,39 @@ pub fn following_keeps_the_limit(before: Meeting, person: PersonId) -> Bool {
   var after = copy before
   if propose(before) is some(id) { after.give_floor(id) }
   after.people[person].passes <= max(before.pass_limit, before.people[person].passes)
+}
+
+// While I have an unparked hand up on the active topic, one of that topic's unparked hands is
+// proposed. With no active topic, any topic will do. This doesn't rest on what `is_open` says.
+pub fn a_waiting_hand_brings_a_proposal(meeting: Meeting, mine: RequestId) -> ProofOnly<Bool> {
+  require meeting.is_raised(mine)
+  proved require not meeting.outline.is_under_parking(mine)
+  require if meeting.outline.active is some(topic) { meeting.outline.places[mine].topic == topic }
+  claim result
+
+  id = propose(meeting) else return proof_only(false)
+  proof_only(
+    meeting.requests[id].state is :raised
+      and not meeting.outline.is_under_parking(id)
+      and if meeting.outline.active is some(topic) { meeting.outline.places[id].topic == topic }
+  )
+}
+
+// Make another topic active, let time pass and come back, and the meeting is just as if only that
+// time had passed.
+pub fn leaving_a_topic_keeps_the_wait(
+  before: Meeting,
+  other: TopicId,
+  time: Seconds,
+) -> ProofOnly<Bool> {
+  require other < before.outline.topics.size
+  claim result
+
+  var after = copy before
+  after.set_active(other)
+  after.advance(time)
+  after.set_active(before.outline.active)
+  proof_only(after.is_later_than(before) and after.clock == before.clock + time)
 }
 
 // Parking a thread for a while and bringing it back leaves every wait longer by just that while.
