@@ -1,8 +1,9 @@
 #!/usr/bin/env python3
-"""Resumes a meeting far larger than a day's forum in the built program, and works its keys."""
+"""Opens meetings far larger than a day's forum in the built program, and works its keys."""
 import fcntl, json, os, pty, select, struct, subprocess, termios, time
 
 PEOPLE, TOPICS, REQUESTS, CHAIN, TURNS = 300, 20, 3000, 300, 20
+AGENDA = 10_000
 
 
 def place(id):
@@ -12,9 +13,9 @@ def place(id):
     return {"topic": id % TOPICS, "depth": 0}
 
 
-os.mkdir("forum")
-with open("forum/meeting.json", "w") as file:
-    json.dump({
+def save_meeting(folder, is_last_round):
+    """In the last round, every hand is a first-timer's, on the active topic."""
+    meeting = {
         "people": [{"name": f"與會者{n}", "ticket": n} for n in range(PEOPLE)],
         "last_ticket": PEOPLE,
         "requests": [
@@ -25,39 +26,65 @@ with open("forum/meeting.json", "w") as file:
             "topics": [{"title": f"議題{n}"} for n in range(TOPICS)],
             "places": [place(id) for id in range(REQUESTS)],
         },
-    }, file)
+    }
+    if is_last_round:
+        outline = meeting["outline"]
+        meeting["turn_length"], outline["active"], outline["topics"][0]["allowance"] = 60, 0, 600
+        outline["places"] = [{**spot, "topic": 0} for spot in outline["places"]]
 
-terminal, child_side = pty.openpty()
-fcntl.ioctl(terminal, termios.TIOCSWINSZ, struct.pack("HHHH", 40, 120, 0, 0))
-program = subprocess.Popen(
-    [os.environ["PROGRAM"], "forum"],
-    stdin=child_side, stdout=child_side, stderr=child_side, start_new_session=True,
-    env={**os.environ, "TERM": "xterm-256color"},
-)
-
-
-def wait_for(text):
-    seen, deadline = b"", time.monotonic() + 60
-    while text.encode() not in seen:
-        assert time.monotonic() < deadline, f"it didn't show {text}: {seen[-500:]}"
-        if select.select([terminal], [], [], 1)[0]:
-            seen += os.read(terminal, 65536)
+    os.mkdir(folder)
+    with open(f"{folder}/meeting.json", "w") as file:
+        json.dump(meeting, file)
 
 
-try:
-    wait_for("Outline")
-    started = time.monotonic()
+def work(arguments, first_text, keys):
+    """Types the keys once the screen has that text, and returns the saved meeting and record."""
+    terminal, child_side = pty.openpty()
+    fcntl.ioctl(terminal, termios.TIOCSWINSZ, struct.pack("HHHH", 40, 120, 0, 0))
+    program = subprocess.Popen(
+        [os.environ["PROGRAM"], *arguments],
+        stdin=child_side, stdout=child_side, stderr=child_side, start_new_session=True,
+        env={**os.environ, "TERM": "xterm-256color"},
+    )
+
+    def wait_for(text):
+        seen, deadline = b"", time.monotonic() + 60
+        while text.encode() not in seen:
+            assert time.monotonic() < deadline, f"it didn't show {text}: {seen[-500:]}"
+            if select.select([terminal], [], [], 1)[0]:
+                seen += os.read(terminal, 65536)
+
+    folder = arguments[0]
+    try:
+        wait_for(first_text)
+        started = time.monotonic()
+        os.write(terminal, f"{keys}q".encode())
+        wait_for("The record is in")
+        assert program.wait(10) == 0
+        print(f"{folder}: the keys took {time.monotonic() - started:.2f} s")
+    finally:
+        program.kill()
+
+    return json.load(open(f"{folder}/meeting.json")), open(f"{folder}/record.md").read()
+
+
+for folder, is_last_round in [("forum", False), ("last-round", True)]:
+    save_meeting(folder, is_last_round)
     # Merge the chain's second request into its first, and then take some turns.
-    keys = "\x1b[B\x1b[Bg\x1b[A\r" + " " * TURNS + "q"
-    os.write(terminal, keys.encode())
-    wait_for("The record is in")
-    assert program.wait(10) == 0
-    print(f"{TURNS} turns and a merge took {time.monotonic() - started:.2f} s")
-finally:
-    program.kill()
+    keys = "\x1b[B\x1b[Bg\x1b[A\r" + " " * TURNS
+    if is_last_round:
+        saved, record = work([folder], "Last round", keys + "ny")
+        assert saved["outline"]["active"] == 1
+    else:
+        saved, record = work([folder], "Outline", keys)
 
-saved = json.load(open("forum/meeting.json"))
-assert saved["outline"]["places"][CHAIN - 1]["depth"] == CHAIN - 2
-assert sum(request["state"] != "raised" for request in saved["requests"]) == TURNS
-assert max(person["passes"] for person in saved["people"]) <= 3
-assert open("forum/record.md").read().count("(point) on") == REQUESTS - TURNS
+    assert saved["outline"]["places"][CHAIN - 1]["depth"] == CHAIN - 2
+    assert sum(request["state"] != "raised" for request in saved["requests"]) == TURNS
+    assert max(person["passes"] for person in saved["people"]) <= 3
+    assert record.count("(point) on") == REQUESTS - TURNS
+
+with open("agenda.txt", "w") as file:
+    file.writelines(f"議題{n} | 999:59\n" for n in range(AGENDA))
+
+saved, record = work(["agenda", "--agenda", "agenda.txt"], "999:59 left", "n" * TURNS)
+assert saved["outline"]["active"] == TURNS and record.count(", 999:59 allowed") == AGENDA
