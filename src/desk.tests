@@ -27,9 +27,9 @@ pub fn Desk.press(edit self, keys: Str) -> Text {
 // Returns the highlighted row of the list that has the focus, with single spaces in it.
 pub fn Desk.highlighted(edit self) -> Text { ui.highlighted_text(@draw()).words().list().join(" ") }
 
-// Says whether the screen has this text in red.
-pub fn Desk.shows_in_red(edit self, text: Str) -> Bool {
-  @draw().runs().any(row => row.any(run => run.text.contains(text) and run.style.color is :red))
+// Says whether the screen has this text in that color.
+pub fn Desk.shows_in(edit self, color: tui.Color, text: Str) -> Bool {
+  @draw().runs().any(row => row.any(run => run.text.contains(text) and run.style.color == color))
 }
 
 fn Desk.draw(edit self) -> tui.Frame {

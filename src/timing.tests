@@ -27,8 +27,8 @@ test "a turn counts down to 0:00, and then runs over in red without being stoppe
   var desk = Desk.new()
   expect desk.press("L0:20\r").contains("Turn length 0:20")
   expect desk.press("p1\r ").contains("Turn 0:20 left")
-  expect desk.wait(20s).contains("Turn 0:00 left") and not desk.shows_in_red("0:00 left")
-  expect desk.wait(1s).contains("Turn 0:01 over") and desk.shows_in_red("0:01 over")
+  expect desk.wait(20s).contains("Turn 0:00 left") and not desk.shows_in(:red, "0:00 left")
+  expect desk.wait(1s).contains("Turn 0:01 over") and desk.shows_in(:red, "0:01 over")
   expect desk.wait(60s).contains("speaking 1:21") and desk.app.meeting.timer is :running
   expect desk.press("L2\r").contains("Turn 0:39 left")
 }
@@ -48,8 +48,8 @@ test "b sets the allowance of the selected row's topic, and the outline shows it
   expect desk.press("1:60\r").contains("from 0:01 to 999:59.")
   expect desk.press("{escape}b0:05\r").contains("0:00 of 0:05")
   expect desk.app.meeting.outline.topics.map(topic => topic.allowance) == [none, 5]
-  expect desk.wait(5s).contains("0:05 of 0:05") and not desk.shows_in_red("of 0:05")
-  expect desk.wait(1s).contains("0:06 of 0:05") and desk.shows_in_red("of 0:05")
+  expect desk.wait(5s).contains("0:05 of 0:05") and not desk.shows_in(:red, "of 0:05")
+  expect desk.wait(1s).contains("0:06 of 0:05") and desk.shows_in(:red, "of 0:05")
   expect not desk.press("b\r").contains("of 0:05")
 }
 
@@ -78,6 +78,14 @@ test "a hand in another topic is told from a parked one" {
   expect screen.contains("Hands are up in other topics.") and not screen.contains("Those in")
   expect desk.press("{home}p3\rk").contains("Those in the active topic are parked.")
   expect desk.press("").contains("│[active] [parked] Buses")
+}
+
+test "so is its person, in the list of people" {
+  var desk = Desk.new()
+  _ = desk.press("o{down}p1\r")
+  expect desk.shows_in(:blue, "0/3") and not desk.shows_in(:magenta, "0/3")
+  _ = desk.press("k")
+  expect desk.shows_in(:magenta, "0/3") and not desk.shows_in(:blue, "0/3")
 }
 
 test "calling a hand in another topic passes over only the active topic's hands" {
@@ -205,10 +213,10 @@ test "at 80 by 24 the times are in sight, however long the title and wherever th
 test "running out of time stops nothing, and shows in red" {
   var desk = desk_with("Buses | 0:05\nParks | 10\nBudget")
   _ = desk.press("L0:03\rp1\r ")
-  expect desk.wait(5s).contains("Topic 0:00 left") and not desk.shows_in_red("0:00 left")
+  expect desk.wait(5s).contains("Topic 0:00 left") and not desk.shows_in(:red, "0:00 left")
   _ = desk.wait(3s)
   expect desk.agenda_line() == "Active: Buses Topic 0:03 over Turn 0:05 over"
-  expect desk.shows_in_red("0:03 over") and desk.shows_in_red("0:05 over")
+  expect desk.shows_in(:red, "0:03 over") and desk.shows_in(:red, "0:05 over")
   expect desk.app.meeting.timer is :running
 }
 
