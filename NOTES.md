@@ -1,5 +1,11 @@
 # Notes
 
+## Open question
+Should an answer be let off the limit on passing over? `A` is meant to give the floor straight to the
+person asked, but that passes over those ahead of them in line, and rule 8 has no exception for it.
+So when someone would go past the limit, and only then, `A` gives the same warning as Enter. Until
+`y`, the seconds are still the asker's. With a long line and a low limit, that will be common.
+
 ## Rules that must always hold
 1. Parking my thread and bringing it back never erases my waiting time, or my place in line.
 2. The program never proposes passing me over more than the agreed number of times.
@@ -24,12 +30,23 @@
 16. The facilitator is warned before `n` or `o` leaves me behind for another topic, if I have an
     unparked hand on the active one and no timed second on it. The warning names all such
     first-timers in line order, and only `y` goes on.
+17. Every timed second of an answer goes to the person who gives it, and to the topic that the
+    question is under.
+18. One `u` takes back all that `A` did, and nothing else.
+19. `A` takes down no hand but the one that it calls, and never leaves a hand up that wasn't up
+    before.
 
 ## Other rules that a user would notice
 - Passing over means that someone who joined the line later gets the floor first.
 - Someone whose hands are all parked, or outside the active topic, isn't passed over. They keep
   their place and their count, and their waiting time goes on growing.
 - The facilitator may go past the limit after a warning.
+- An answer passes people over as any turn does. If the person asked has no hand up, they count as
+  joining the back of the line. Their reply isn't added until any warning has been accepted.
+- The person asked is whoever's request the clarification is under now, after any move or merge,
+  even if that request is still waiting or was lowered.
+- Any hand of theirs directly under the clarification can be the answer, whatever its kind, and even
+  if it's parked. The earliest is the one that was raised first.
 - Someone with several hands up has one place in line. They go to the back after each turn, and the
   wait that the score uses starts again. Each hand's own wait, in the outline, carries on.
 - Lowering your last hand takes you out of the line.
