@@ -1,6 +1,7 @@
 // Who was asked to clarify something, and which hand gives their answer.
 import ./meeting { Meeting, PersonId }
 import ./outline { RequestId }
+import ./proposal { wronged_by }
 
 // A clarification, and the person whose request it's directly under.
 pub data Question { id: RequestId, asked: PersonId }
@@ -31,4 +32,12 @@ pub fn find_or_raise_answer(edit meeting: Meeting, question: Question) -> Reques
   }
 
   meeting.raise_hand(question.asked, :reply, :request(question.id))
+}
+
+// Lists those whom the answer would pass over more often than agreed. It's tried on a copy, so that
+// a warning that's declined leaves no hand up.
+pub fn wronged_by_answer(meeting: Meeting, question: Question) -> List<PersonId> {
+  var trial = copy meeting
+  answer = find_or_raise_answer(edit trial, question)
+  wronged_by(trial, answer)
 }

@@ -1,4 +1,5 @@
 // The state of the interface, and what the facilitator can do to it. There are no ports here.
+import ./answer { Question, find_or_raise_answer, latest_question, wronged_by_answer }
 import ./history { History }
 import ./last_round { awaits_a_first_word, first_timers }
 import ./meeting { Kind, Meeting, Person, PersonId, Request }
@@ -22,6 +23,7 @@ pub type Dialog =
   | turn_length
   | allowance(TopicId)
   | confirm_floor(RequestId)
+  | confirm_answer(Question)
   | confirm_topic(row: Item)
   | help
 
@@ -109,6 +111,7 @@ pub type App {
   claim every pub method except [
     call_proposed,
     call_selected,
+    call_answer,
     overrule,
     end_turn,
     toggle_pause,
@@ -129,7 +132,15 @@ pub type App {
   }
 
   // Only a turn changes the place, the wait or the count of someone who has a hand up.
-  claim every pub method except [call_proposed, call_selected, overrule, end_turn, undo, redo] {
+  claim every pub method except [
+    call_proposed,
+    call_selected,
+    call_answer,
+    overrule,
+    end_turn,
+    undo,
+    redo,
+  ] {
     every person, before in old @meeting.people {
       after = @meeting.people[person]
       if (old @meeting).has_hand_up(person) { after == Person { ..before, name: after.name } }
@@ -299,12 +310,29 @@ pub fn App.call_selected(edit self) {
   if wronged_by(@meeting, id).is_empty() { @give_floor(id) } else { @open(:confirm_floor(id)) }
 }
 
-// Answers yes to that question.
-pub fn App.overrule(edit self) {
-  claim old @dialog is some(:confirm_floor(id)) and @meeting.speaking() == id
+// The person asked answers at once, unless that would break the agreement. Then it only asks.
+pub fn App.call_answer(edit self) {
+  question = latest_question(@meeting) catch e { return @refuse("Nobody was asked: {e.reason}.") }
+  if wronged_by_answer(@meeting, question).is_empty() {
+    @give_floor(find_or_raise_answer(edit @meeting, question))
+  } else {
+    @open(:confirm_answer(question))
+  }
+}
 
-  some(:confirm_floor(id)) = @dialog else panic("the warning is on the screen")
-  @give_floor(id)
+// Says yes to either of those warnings.
+pub fn App.overrule(edit self) {
+  claim match old @dialog {
+    some(:confirm_floor(id)) => @meeting.speaking() == id
+    some(:confirm_answer(question)) => @meeting.is_speaking(question.asked)
+    else => false
+  }
+
+  match @dialog {
+    some(:confirm_floor(id)) => @give_floor(id)
+    some(:confirm_answer(question)) => @give_floor(find_or_raise_answer(edit @meeting, question))
+    else => panic("a warning is on the screen")
+  }
 }
 
 // The selection follows the speaker, so that the next reply goes under them.

@@ -22,7 +22,10 @@ fn show_dialog(edit app: App, dialog: Dialog) {
       title = "Allowance for {topic.title}"
       if length_dialog(edit app, title, topic.allowance) { app.set_allowance(id) }
     }
-    :confirm_floor(id) => floor_dialog(edit app, id)
+    :confirm_floor(id) =>
+      floor_dialog(edit app, app.meeting.requests[id].person, wronged_by(app.meeting, id))
+    :confirm_answer(question) =>
+      floor_dialog(edit app, question.asked, wronged_by_answer(app.meeting, question))
     :confirm_topic(row) => topic_dialog(edit app, app.meeting.outline.topic_of(row))
   }
 }
@@ -99,9 +102,9 @@ fn choice_text(meeting: Meeting, choice: Choice) -> Text {
   }
 }
 
-fn floor_dialog(edit app: App, id: RequestId) {
-  names = wronged_by(app.meeting, id).map(person => app.meeting.people[person].name)
-  ui.dialog("floor", "Call {app.meeting.name_on(id)} anyway?", () => {
+fn floor_dialog(edit app: App, called: PersonId, wronged: [PersonId]) {
+  names = wronged.map(person => app.meeting.people[person].name)
+  ui.dialog("floor", "Call {app.meeting.people[called].name} anyway?", () => {
     ui.text("That goes past the agreed limit for {names.join(", ")}.")
     if ui.is_pressed(:char('y')) { app.overrule() }
     dialog_footer(edit app, "y gives the floor")
@@ -127,6 +130,7 @@ fn topic_dialog(edit app: App, topic: TopicId) {
 const all_keys: List<(Text, Text)> = [
   ("Space", "Give the floor to whoever is proposed"),
   ("Enter", "Give the floor to the selected hand"),
+  ("A", "Let the person who was asked to clarify answer at once"),
   ("s  h", "End the turn · hold or restart its timer"),
   ("t  a", "Add a topic · add a person"),
   ("p", "Add a point in the selected topic"),

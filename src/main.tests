@@ -468,3 +468,29 @@ test "a turn and a topic that ran over are over by as much when it's opened agai
     for text in over { press(second, "", text) }
   })
 }
+
+test "A answers a question from before a quit, and the answer is saved as any turn is"
+    with scenarios {
+  on_machine(() => {
+    write_file("people.txt", "Ann\nBo\nCy\nDi\n")
+    write_file("agenda.txt", "Buses\nParks\n")
+    first = open("forum --people people.txt --agenda agenda.txt")
+    press(first, "p1\r ", "Gave Ann the floor.")
+    _ = tasks.sleep(20s)
+    press(first, "c2\r ", "Gave Bo the floor.")
+    _ = tasks.sleep(5s)
+    first.type_text("q")
+    expect first.wait_for_exit(5s) == 0
+
+    second = open()
+    press(second, "A", "reply to Bo")
+    _ = tasks.sleep(10s)
+    second.type_text("q")
+    expect second.wait_for_exit(5s) == 0
+    meeting = saved_meeting()
+    expect meeting.time_used(0) == 30 and meeting.time_used(1) == 5
+    expect meeting.time_on(0) == 35 and meeting.time_on(1) == 0
+    expect saved_record().contains("    - Bo (clarification), 0:05\n      - Ann (reply), 0:10\n")
+    press(open(), "", "on hold at 0:10")
+  })
+}

@@ -3,6 +3,7 @@ part floor_panels, outline_panel, people_panel, dialogs
 
 import extra/term_ui as ui
 import extra/tui { Run, Style }
+import ./answer { wronged_by_answer }
 import ./app { App, Dialog }
 import ./last_round { first_timers, is_last_round }
 import ./meeting { Kind, Meeting, PersonId }
@@ -54,6 +55,7 @@ fn keys(edit app: App) {
     app.call_selected()
   }
 
+  if ui.is_pressed(:char('A')) { app.call_answer() }
   if ui.is_pressed(:char('s'), help: "end turn") { app.end_turn() }
   if ui.is_pressed(:char('h'), help: "hold") { app.toggle_pause() }
 
