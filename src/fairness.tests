@@ -2,6 +2,7 @@
 // the program. It keeps a queue of people, and a receipt for each second.
 import json
 import random
+import ./answer { find_or_raise_answer, latest_question }
 import ./last_round { first_timers, is_last_round }
 import ./meeting { Kind, Meeting }
 import ./outline { Item }
@@ -98,6 +99,20 @@ fn Model.call(edit self, hand: Int) -> Int {
   (@hands[hand].is_up, @hands[hand].was_called) = (false, true)
   (@floor, @latest, @is_paused) = (hand, hand, false)
   worst
+}
+
+// Returns the hand that `A` calls, which it may have to add, or none if there's no person asked.
+pub fn Model.answer(edit self) -> Int? {
+  [question, above, ..] = @chain(try @latest) else return none
+  asked = @hands[above].person
+  if @hands[question].kind != :clarification or @hands[question].person == asked { return none }
+
+  if not @hands.any(hand => hand.is_up and hand.person == asked and hand.parent == question) {
+    @hands.push(Hand { person: asked, kind: :reply, parent: question, topic: 0 })
+    @update_queue()
+  }
+
+  @hands.find_where(hand => hand.is_up and hand.person == asked and hand.parent == question)
 }
 
 // The speaker isn't in the queue, and counts as someone who has just joined it.
@@ -344,6 +359,7 @@ pub type Step =
   | lower(u8)
   | follow_proposal
   | overrule(u8)
+  | answer
   | end_turn
   | hold(Bool)
   | wait(u8)
@@ -399,6 +415,13 @@ pub fn Pair.apply(edit self, step: Step) {
     :overrule(pick) => if @hand_up(pick) is some(hand) {
       @real.give_floor(hand)
       _ = @model.call(hand)
+    }
+    :answer => if @model.answer() is some(hand) {
+      @real.give_floor(find_or_raise_answer(edit @real, latest_question(@real)))
+      expect @real.speaking() == hand
+      _ = @model.call(hand)
+    } else {
+      expect latest_question(@real) fails _
     }
     :end_turn => {
       @real.end_turn()

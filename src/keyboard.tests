@@ -16,6 +16,7 @@ type Key =
   | lower
   | space
   | enter(confirms: Bool)
+  | answer(confirms: Bool)
   | end_turn
   | hold
   | park
@@ -114,6 +115,7 @@ fn Room.press(edit self, key: Key) {
       if model.proposal() is not none { @act(:follow_proposal) }
     }
     :enter(confirms) => @call(item, confirms)
+    :answer(confirms) => @answer(item, confirms)
     :end_turn => {
       _ = @desk.press("s")
       if model.floor is not none { @act(:end_turn) }
@@ -178,7 +180,7 @@ fn Room.press(edit self, key: Key) {
 
   expect @desk.app.meeting == @pair.real
   @pair.expect_agreement()
-  if key is not :select(_) | :space | :enter(_) | :carry(_, _) | :next_topic(_) {
+  if key is not :select(_) | :space | :enter(_) | :answer(_) | :carry(_, _) | :next_topic(_) {
     @expect_still_on(item, model)
   }
 
@@ -206,20 +208,47 @@ fn Room.expect_still_on(self, item: Item, earlier: Model) {
   expect @selected() == expected
 }
 
-// There's a warning just when someone would be wronged, and it names them all.
 fn Room.call(edit self, item: Item, confirms: Bool) {
   model = @pair.model
   screen = @desk.press("\r")
   (:request(hand), some(number)) = (item, model.hand_number(item)) else return
+  if @goes_ahead(screen, model, hand, confirms) { @act(:overrule(number)) }
+}
+
+fn Room.answer(edit self, item: Item, confirms: Bool) {
+  var model = copy @pair.model
+  screen = @desk.press("A")
+  answer = model.answer()
+  if answer is some(hand) and @goes_ahead(screen, model, hand, confirms) {
+    @act(:answer)
+    expect @selected() == :request(hand)
+  } else {
+    expect @selected() == item and (answer is not none or screen.contains("Nobody was asked"))
+  }
+}
+
+// There's a warning just when someone would be wronged, and it names them all. Returns false if
+// that's declined.
+fn Room.goes_ahead(edit self, screen: Str, model: Model, hand: Int, confirms: Bool) -> Bool {
   names = model.wronged(hand, model.due()).map(person => "P{person}.")
   expect screen.contains("anyway?") == not names.is_empty()
   if not names.is_empty() {
-    expect screen.contains("limit for {names.join(", ")}.") and @desk.app.meeting == @pair.real
+    expect screen.contains("Call P{model.hands[hand].person}. anyway?")
+    expect warning_on(screen) == "That goes past the agreed limit for {names.join(", ")}."
+    expect @desk.app.meeting == @pair.real
     _ = @desk.press(if confirms { "y" } else { escape })
-    if not confirms { return }
+    if not confirms { return false }
   }
 
-  @act(:overrule(number))
+  true
+}
+
+// Returns the box's sentence, which may have wrapped.
+fn warning_on(screen: Str) -> Text {
+  lines = screen.lines()
+  top = lines.find_where(line => line.contains("anyway?")) else panic("the box is open")
+  footer = lines.find_where(line => line.contains("y gives")) else panic("it has a footer")
+  lines[top + 1..footer].filter_map(line => line.split_text("│").get(2)?.trim()).join(" ")
 }
 
 // There's a warning just when first-timers would be left for another topic, and it names them all.
@@ -470,5 +499,43 @@ test "so does a long meeting with a timed agenda" {
     })
   }
 
+  room.pair.expect_true_record()
+}
+
+// Random keys seldom leave a question to answer, so this asks one each time round.
+test "so does a long meeting of questions and answers" {
+  set_time_limit(120s)
+  var rng = random.new(each(1, 2, 3)), room = Room.new(), answers = 0
+  room.press(:agree(2))
+  for _ in 0..40 {
+    room.press(:select(u8(rng.below(256))))
+    room.press(:raise(u8(rng.below(people)), :clarification))
+    question = room.pair.model.hands.size - 1
+    row = room.desk.app.rows().find(:request(question)) else panic("its hand is up")
+    room.press(:select(u8(row)))
+    room.press(:enter(true))
+
+    for _ in 0..rng.below(5) {
+      (number, is_heads) = (u8(rng.below(256)), rng.below(2) == 0)
+      room.press(match rng.below(100) {
+        0..=39 => :raise(number, Kind.all[rng.below(3)])
+        40..=54 => :wait(number % 64)
+        55..=62 => :end_turn
+        63..=70 => :hold
+        71..=78 => :park
+        79..=86 => :activate(is_heads)
+        87..=94 => :carry(if is_heads { :move } else { :merge }, number)
+        else => :agree(number)
+      })
+    }
+
+    room.press(:answer(rng.below(4) > 0))
+    if room.pair.model.latest != question { answers += 1 }
+    room.press(:wait(u8(rng.below(16))))
+    room.press([Key.undo, :space, :space, :answer(true)][rng.below(4)])
+  }
+
+  // Many of them have to have been answered, or this would test little.
+  expect answers >= 10
   room.pair.expect_true_record()
 }
