@@ -83,6 +83,20 @@ for folder, is_last_round in [("forum", False), ("last-round", True)]:
     assert max(person["passes"] for person in saved["people"]) <= 3
     assert record.count("(point) on") == REQUESTS - TURNS
 
+# The deepest request is a clarification that's on hold, and everyone is at the limit.
+save_meeting("question", is_last_round=True)
+saved = json.load(open("question/meeting.json"))
+saved["requests"][CHAIN - 1].update(kind="clarification", state={"called": 0})
+saved.update(latest=CHAIN - 1, timer="paused", pass_limit=0)
+with open("question/meeting.json", "w") as file:
+    json.dump(saved, file)
+
+saved, record = work(["question"], "Last round", "Ayu" * TURNS + "Ay")
+assert saved["latest"] == REQUESTS and len(saved["requests"]) == REQUESTS + 1
+assert saved["requests"][REQUESTS]["person"] == CHAIN - 2
+assert saved["outline"]["places"][REQUESTS]["parent"] == CHAIN - 1
+assert sum(person["passes"] for person in saved["people"]) == CHAIN - 2
+
 with open("agenda.txt", "w") as file:
     file.writelines(f"議題{n} | 999:59\n" for n in range(AGENDA))
 
