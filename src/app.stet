@@ -1,5 +1,8 @@
 // The state of the interface, and what the facilitator can do to it. There are no ports here.
-import ./answer { Question, find_or_raise_answer, latest_question, wronged_by_answer }
+import ./answer {
+  Question, find_or_raise_answer, is_ahead_of_the_answer, is_answering, is_owed_a_warning,
+  is_the_question, latest_question, wronged_by_answer,
+}
 import ./history { History }
 import ./last_round { awaits_a_first_word, first_timers }
 import ./meeting { Kind, Meeting, Person, PersonId, Request }
@@ -312,26 +315,76 @@ pub fn App.call_selected(edit self) {
 
 // The person asked answers at once, unless that would break the agreement. Then it only asks.
 pub fn App.call_answer(edit self) {
-  question = latest_question(@meeting) catch e { return @refuse("Nobody was asked: {e.reason}.") }
-  if wronged_by_answer(@meeting, question).is_empty() {
-    @give_floor(find_or_raise_answer(edit @meeting, question))
-  } else {
-    @open(:confirm_answer(question))
+  claim every question: Question {
+    if is_the_question(old @meeting, question) {
+      if any person in 0..old @meeting.people.size {
+        is_owed_a_warning(old @meeting, question, person)
+      } {
+        @dialog == :confirm_answer(question) and @is_untouched_since(old self)
+      } else {
+        @has_called_the_answer(question, old @meeting)
+      }
+    }
   }
+
+  claim if every question: Question { not is_the_question(old @meeting, question) } {
+    identical(self, App { ..old self, notice: @notice })
+  }
+
+  question = latest_question(@meeting) catch e { return @refuse("Nobody was asked: {e.reason}.") }
+  wronged = wronged_by_answer(@meeting, question)
+  prove wronged.is_empty()
+    == every person in 0..@meeting.people.size { not is_owed_a_warning(@meeting, question, person) }
+  if wronged.is_empty() { @give_answer(question) } else { @open(:confirm_answer(question)) }
+}
+
+spec fn App.is_untouched_since(self, before: App) -> Bool {
+  identical(@meeting, before.meeting)
+    and identical(@history, before.history)
+    and @selected == before.selected
+}
+
+// The answer has the floor and the highlight. It's the only hand that came down, and none went up.
+spec fn App.has_called_the_answer(self, question: Question, before: Meeting) -> Bool {
+  answer = @meeting.latest else return false
+  is_answering(@meeting, before, question)
+    and @selected == :request(answer)
+    and every id in 0..@meeting.requests.size {
+      @meeting.is_raised(id) == (before.is_raised(id) and id != answer)
+    }
 }
 
 // Says yes to either of those warnings.
 pub fn App.overrule(edit self) {
   claim match old @dialog {
     some(:confirm_floor(id)) => @meeting.speaking() == id
-    some(:confirm_answer(question)) => @meeting.is_speaking(question.asked)
+    some(:confirm_answer(question)) => @has_called_the_answer(question, old @meeting)
     else => false
   }
 
   match @dialog {
     some(:confirm_floor(id)) => @give_floor(id)
-    some(:confirm_answer(question)) => @give_floor(find_or_raise_answer(edit @meeting, question))
+    some(:confirm_answer(question)) => @give_answer(question)
     else => panic("a warning is on the screen")
+  }
+}
+
+// Any new reply and its call are one step for undo.
+fn App.give_answer(edit self, question: Question) {
+  require question.asked < @meeting.people.size
+  claim @has_called_the_answer(question, old @meeting)
+
+  // It counts a pass only against those who are ahead of the person asked.
+  claim every person, before in old @meeting.people {
+    @meeting.people[person].passes
+      <= before.passes + if is_ahead_of_the_answer(old @meeting, question, person) { 1 } else { 0 }
+  }
+
+  answer = find_or_raise_answer(edit @meeting, question)
+  spec ready = @meeting
+  @give_floor(answer)
+  prove every id in 0..ready.requests.size {
+    @meeting.is_raised(id) == (ready.is_raised(id) and id != answer)
   }
 }
 

@@ -1,4 +1,5 @@
 // Rules that span several calls. Nothing runs these, and they're here to be proved.
+import ./answer { Question, is_the_question }
 import ./app { App, Carried }
 import ./meeting { Meeting, PersonId }
 import ./outline { Item, Rearrangement, RequestId, TopicId }
@@ -69,6 +70,34 @@ pub fn parking_keeps_the_wait(before: Meeting, item: Item, time: Seconds) -> Pro
       and every person in 0..before.people.size {
         before.is_speaking(person) or after.wait_of(person) == before.wait_of(person) + time
       }
+  )
+}
+
+// After A, and a yes to any warning, the seconds that pass go to a request of the person asked,
+// under the question's topic. No other request gains or loses one.
+pub fn an_answer_is_timed_as_theirs(
+  before: App,
+  question: Question,
+  elapsed: Duration,
+) -> ProofOnly<Bool> {
+  proved require is_the_question(before.meeting, question)
+  require before.dialog is none
+  claim result
+
+  var after = copy before
+  after.call_answer()
+  if after.dialog is not none { after.overrule() }
+  after.tick(elapsed)
+  (earlier, later) = (before.meeting, after.meeting)
+  answer = later.latest else return proof_only(false)
+  proof_only(
+    later.requests[answer].person == question.asked
+      and later.outline.places[answer].topic == earlier.outline.places[question.id].topic
+      and later.requests[answer].spoken == later.clock - earlier.clock
+      and every id,
+    request in later.requests {
+      id == answer or (id < earlier.requests.size and request.spoken == earlier.requests[id].spoken)
+    },
   )
 }
 

@@ -225,6 +225,13 @@ pub fn Meeting.give_floor(edit self, id: RequestId) {
   require @is_raised(id)
   claim @speaking() == id and @timer is :running
 
+  // No other hand comes down.
+  claim @requests.size == old @requests.size
+  claim every other, before in old @requests {
+    @requests[other]
+      == if other == id { Request { ..before, state: :called(@clock) } } else { before }
+  }
+
   // Everyone who's passed over has it counted. Only a turn of their own clears anyone's count.
   claim @people.size == old @people.size
   claim every person, before in old @people {

@@ -119,6 +119,16 @@ pub spec fn Outline.is_under_parking(self, id: RequestId) -> Bool {
   }
 }
 
+// Adding requests parks no earlier one, and brings none back.
+pub proof fn adding_keeps_the_parking(before: Outline, after: Outline, id: RequestId) {
+  require id < before.places.size
+  require before.topics == after.topics, before.places.is_prefix_of(after.places)
+  claim after.is_under_parking(id) == before.is_under_parking(id)
+  decreases before.places[id].depth
+
+  if before.places[id].parent is some(parent) { adding_keeps_the_parking(before, after, parent) }
+}
+
 // Says whether the request is anywhere in a parked thread or topic.
 pub fn Outline.is_set_aside(self, id: RequestId) -> Bool {
   require id < @places.size
