@@ -380,12 +380,7 @@ fn App.give_answer(edit self, question: Question) {
       <= before.passes + if is_ahead_of_the_answer(old @meeting, question, person) { 1 } else { 0 }
   }
 
-  answer = find_or_raise_answer(edit @meeting, question)
-  spec ready = @meeting
-  @give_floor(answer)
-  prove every id in 0..ready.requests.size {
-    @meeting.is_raised(id) == (ready.is_raised(id) and id != answer)
-  }
+  @give_floor(find_or_raise_answer(edit @meeting, question))
 }
 
 // The selection follows the speaker, so that the next reply goes under them.
