@@ -1,5 +1,72 @@
 # Reviews
 
+## 2027-01-09, at 65254f8
+**One bug found.** I read the code again, and tried in the built program what the review below
+didn't:
+
+- A disk that's full, failing, slow or hung, by making its system calls fail or wait with strace.
+- The record through rustdoc's CommonMark reader. All 8,000 items, with random marks in their names,
+  titles and notes, came out as typed and rightly nested.
+- 180,000 random keys, clicks, pastes and resizes, over 72 runs. None panicked, every save could be
+  read, and every record's times added up.
+- The mouse in both lists and in a box, Alt keys, rare Chinese characters, deep threads at 80 by 24,
+  and a terminal that stops taking output.
+- Linked files, a link to the folder that's changed while it's open, one meeting inside another, odd
+  folder names, and a record given as the roster and the agenda.
+
+I didn't pull out a real drive, or put the computer to sleep.
+
+### Bug: a drive that drops out during a save can come back and never be saved to again
+**Input.** Start a new meeting in a folder that doesn't exist yet, with Ann, Bo, Cy and Di in
+people.txt, and Buses and Parks in agenda.txt:
+
+    strace -f -o /dev/null -e trace=fsync -e inject=fsync:error=EIO:when=10 \
+      tmp/main forum --people people.txt --agenda agenda.txt
+
+That fails one call, which is the sync of the folder just after the third second's meeting.json has
+been put in place. (strace counts each thread's calls, so another machine may need another number.)
+
+1. Add points for Ann and Bo, and press Space.
+2. As soon as the screen says "Not saved", run `mv forum away`. That's the drive going.
+3. After 2 seconds run `cp -a away back && mv back forum`. That's the drive coming back as it was.
+4. Press Space, let Bo speak for 20 seconds, press `q`, and open the meeting again.
+
+**Right answer.** Saving starts again, and Bo has 0:20. The folder holds just what this run last
+wrote there, and NOTES.md says that saves fail only until its name leads to a folder "with the
+meeting as it was last saved". Saving does start again with `when=11`, `12` or `13`, which fail the
+other three syncs of a save.
+
+**What it did.** It said "Not saved: a different meeting is in that folder now" until the end,
+though the disk was well and there was no other meeting. At `q` it printed the record and exited
+with 1. Opened again, the meeting was back at 0:03, and had Bo as still unheard, with his hand up.
+So all that happened after the drive came back was lost, but for the printed record. The moment is
+short on a fast disk, but this was one of the four syncs that a slow one waits for.
+
+### For the owner to decide
+None of these breaks a written rule, but each could hurt someone.
+
+1. **A turn that's given to the wrong name can't be put right.** Chih-ming is on the roster. Type
+   "Chihming" for his hand, press Enter, and call it. The record has a new person who spoke, and
+   "Chih-ming: didn't ask to speak" under "Still unheard". Renaming one to the other is refused, and
+   no key removes a person or changes whose turn it was. Undo takes his seconds away too. Typing a
+   newcomer's "Ann" and Enter likewise gives her hand to Joanne, if Joanne is on the roster.
+2. **Alt-Backspace in a box turns the rest of the typing into commands.** While Ann speaks, type a
+   note, press Alt-Backspace to delete a word, and type "is". The box closes, the hand isn't added,
+   and `s` ends Ann's turn. Alt-B and Alt-D close the box too.
+3. **A moment on the floor can count as being heard.** Four people have hands up. Press Space four
+   times and then `s`, each under half a second apart. Two of them got 0:01 and left "Still
+   unheard", and all four lost their hands. So someone who has stepped out counts as heard, unless
+   the facilitator undoes the call. Should being heard take more than one second?
+4. **A meeting that's opened without its roster can't be given one.** Run `tmp/main forum`, see that
+   it's empty, quit, and run it with `--people`. It "keeps its own people", who are nobody, and
+   doesn't say to choose another folder.
+5. **Deep in a thread, the outline has little room for names.** At 80 by 24 and nine levels down,
+   Chen Chih-wei and Chen Chih-ming both read "Chen…" while their topic isn't active, and a hand
+   marked [parked] shows no name at all.
+6. **A record.md that's a link out of the folder is never saved.** The screen says "access is
+   denied" throughout. A meeting.json that's such a link is refused, with advice on editing
+   package.stet. README.md mentions neither. A link to the whole folder works.
+
 ## 2027-01-09, at 59c15fb
 **No bug found.** I read all of the code, and worked the built program in a real terminal:
 
