@@ -231,6 +231,65 @@ test "a resumed meeting knows a copy of its folder, even before its first save" 
   })
 }
 
+// Ann has the floor, and Bo is waiting. From the third second on, each save fails at its step in
+// the list. The folder then goes, and Ann speaks until she's had six seconds.
+fn meeting_whose_drive_drops_out(failing_steps: [Int]) -> HostProcess {
+  write_file("people.txt", "Ann\nBo\nCy\nDi\n")
+  write_file("agenda.txt", "Buses\nParks\n")
+  process = open("forum --people people.txt --agenda agenda.txt")
+  press(process, "p1\rp2\r ", "Gave Ann the floor.")
+  _ = tasks.sleep(2300ms)
+  for step in failing_steps {
+    main_host().edit_disk(disk => disk.failing_changes = [step])
+    _ = tasks.sleep(1s)
+    expect main_host().edit_disk(disk => disk.failing_changes.is_empty())
+  }
+
+  take_folder_away(:removed)
+  _ = tasks.sleep(4s - 1s * failing_steps.size)
+  expect screen(process).contains("Not saved")
+  process
+}
+
+// This is the sync of the folder, just after meeting.json has been put in place.
+const step_after_the_rename = 5
+
+test "saving starts again after a drive drops out with the new meeting.json just in place"
+    with scenarios {
+  on_machine(() => {
+    process = meeting_whose_drive_drops_out([step_after_the_rename])
+    main_host().run_function(() => io.rename("elsewhere", "forum"))
+    expect saved_meeting().clock == 3 and saved_record().contains("ran for 0:02")
+    press(process, " ", "Gave Bo the floor.")
+    _ = tasks.sleep(20s)
+    expect not screen(process).contains("Not saved")
+    process.type_text("q")
+    expect process.wait_for_exit(5s) == 0
+
+    people = screen(open()).words().list().join(" ")
+    expect people.contains("1 Ann 0:06") and people.contains("2 Bo 0:20")
+  })
+}
+
+test "another meeting that comes back in its place is left alone" with scenarios {
+  on_machine(() => {
+    write_file("eve.txt", "Eve\n")
+    other = open("other --people eve.txt")
+    other.type_text("q")
+    expect other.wait_for_exit(5s) == 0
+    eves = files_in("other")
+
+    process = meeting_whose_drive_drops_out([step_after_the_rename])
+    main_host().run_function(() => io.rename("other", "forum"))
+    press(process, " ", "Gave Bo the floor.")
+    _ = tasks.sleep(20s)
+    expect screen(process).contains("Not saved: a different meeting is in that folder now")
+    process.type_text("q")
+    expect process.wait_for_exit(5s) == 1 and process.terminal_output().contains("- Bo: 0:20")
+    expect files_in("forum") == eves
+  })
+}
+
 test "the meeting goes on while the disk is full, and is saved once there's room" with scenarios {
   on_machine(() => {
     process = open()
