@@ -4,8 +4,8 @@ import json
 import tasks
 import extra/tui
 import server/scenarios {
-  HostProcess, becomes_true, main_host, power_loss, read_file, remove_file, run_command,
-  set_disk_fault, start_command, write_file,
+  HostProcess, becomes_true, consistently, main_host, power_loss, read_file, remove_file,
+  run_command, set_disk_fault, start_command, write_file,
 }
 
 fn on_machine(scene: fn()) { scenarios.run(main, autostart: false, scene) }
@@ -251,23 +251,49 @@ fn meeting_whose_drive_drops_out(failing_steps: [Int]) -> HostProcess {
   process
 }
 
-// This is the sync of the folder, just after meeting.json has been put in place.
+// Each file takes six changes. The last is the folder's sync, just after the file is put in place.
+const steps_in_a_save = 12
 const step_after_the_rename = 5
 
-test "saving starts again after a drive drops out with the new meeting.json just in place"
+// The drive comes back, Bo speaks for 20 seconds, and the meeting is closed and opened again.
+fn expect_saving_to_start_again(failing_steps: [Int]) {
+  process = meeting_whose_drive_drops_out(failing_steps)
+  main_host().run_function(() => io.rename("elsewhere", "forum"))
+  press(process, " ", "Gave Bo the floor.")
+  _ = tasks.sleep(20s)
+  expect not screen(process).contains("Not saved")
+  process.type_text("q")
+  expect process.wait_for_exit(5s) == 0
+
+  people = screen(open()).words().list().join(" ")
+  expect people.contains("1 Ann 0:06") and people.contains("2 Bo 0:20")
+}
+
+test "saving starts again after a drive drops out, whichever step of a save failed" with scenarios {
+  on_machine(() => expect_saving_to_start_again([each(0..steps_in_a_save)]))
+}
+
+test "it does so too if the next save also failed, at any step" with scenarios {
+  set_time_limit(120s)
+  on_machine(() => {
+    expect_saving_to_start_again([each(0..steps_in_a_save), each(0..steps_in_a_save)])
+  })
+}
+
+test "an empty folder that takes the name in the middle of a slow save never has only a record"
     with scenarios {
   on_machine(() => {
-    process = meeting_whose_drive_drops_out([step_after_the_rename])
-    main_host().run_function(() => io.rename("elsewhere", "forum"))
-    expect saved_meeting().clock == 3 and saved_record().contains("ran for 0:02")
-    press(process, " ", "Gave Bo the floor.")
-    _ = tasks.sleep(20s)
-    expect not screen(process).contains("Not saved")
-    process.type_text("q")
-    expect process.wait_for_exit(5s) == 0
+    _process = meeting_under_way()
+    set_disk_fault(:slow(1s))
+    _ = tasks.sleep(1s * each(1..=8))
+    main_host().run_function(() => {
+      io.rename("forum", "elsewhere", durable: false)
+      io.make_folders("forum", durable: false)
+    })
 
-    people = screen(open()).words().list().join(" ")
-    expect people.contains("1 Ann 0:06") and people.contains("2 Bo 0:20")
+    // If its drive dropped out just then, it would be refused when it came back.
+    expect consistently(15s, () => files_in("forum") is not [none, some(_)])
+    expect files_in("forum") is [some(_), some(_)]
   })
 }
 
