@@ -35,6 +35,8 @@ So when someone would go past the limit, and only then, `A` gives the same warni
 18. One `u` takes back all that `A` did, and nothing else.
 19. `A` takes down no hand but the one that it calls, and never leaves a hand up that wasn't up
     before.
+20. Once my own folder is back and the disk is well, my meeting is saved again, and no other meeting
+    is ever replaced.
 
 ## Other rules that a user would notice
 - Passing over means that someone who joined the line later gets the floor first.
@@ -109,5 +111,7 @@ So when someone would go past the limit, and only then, `A` gives the same warni
 - Only one copy of the program can have a folder open. A folder that has a record.md but no
   meeting.json is refused, so that the record isn't replaced.
 - If the folder is renamed, removed or replaced while it's open, saves fail until its name leads to
-  an empty folder, or to one with the meeting as it was last saved. Within the open folder, each
-  save replaces both files, even if someone has edited them.
+  an empty folder, or to one that holds its last good save or anything that this run has written
+  there since. That goes for a drive that comes back after an empty folder was saved to in its
+  place. An older copy of the meeting counts as a different one.
+- Within the open folder, each save replaces both files, even if someone has edited them.
