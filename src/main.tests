@@ -7,6 +7,7 @@ import server/scenarios {
   HostProcess, becomes_true, consistently, main_host, power_loss, read_file, remove_file,
   run_command, set_disk_fault, start_command, write_file,
 }
+import ./samples { ann, bo }
 
 fn on_machine(scene: fn()) { scenarios.run(main, autostart: false, scene) }
 
@@ -27,6 +28,12 @@ fn open(arguments: Str = "forum") -> HostProcess {
   process = start_command(arguments, has_terminal: true)
   press(process, "", "Outline")
   process
+}
+
+fn open_forum() -> HostProcess {
+  write_file("people.txt", "Ann\nBo\nCy\nDi\n")
+  write_file("agenda.txt", "Buses\nParks\n")
+  open("forum --people people.txt --agenda agenda.txt")
 }
 
 // Starts a meeting in which Ann has spoken for a little over ten seconds, and Bo is waiting.
@@ -234,9 +241,7 @@ test "a resumed meeting knows a copy of its folder, even before its first save" 
 // Ann has the floor, and Bo is waiting. From the third second on, each save fails at its step in
 // the list. The folder then goes, and Ann speaks until she's had six seconds.
 fn meeting_whose_drive_drops_out(failing_steps: [Int]) -> HostProcess {
-  write_file("people.txt", "Ann\nBo\nCy\nDi\n")
-  write_file("agenda.txt", "Buses\nParks\n")
-  process = open("forum --people people.txt --agenda agenda.txt")
+  process = open_forum()
   press(process, "p1\rp2\r ", "Gave Ann the floor.")
   _ = tasks.sleep(2300ms)
   for step in failing_steps {
@@ -557,9 +562,7 @@ test "a turn and a topic that ran over are over by as much when it's opened agai
 test "A answers a question from before a quit, and the answer is saved as any turn is"
     with scenarios {
   on_machine(() => {
-    write_file("people.txt", "Ann\nBo\nCy\nDi\n")
-    write_file("agenda.txt", "Buses\nParks\n")
-    first = open("forum --people people.txt --agenda agenda.txt")
+    first = open_forum()
     press(first, "p1\r ", "Gave Ann the floor.")
     _ = tasks.sleep(20s)
     press(first, "c2\r ", "Gave Bo the floor.")
@@ -577,5 +580,55 @@ test "A answers a question from before a quit, and the answer is saved as any tu
     expect meeting.time_on(0) == 35 and meeting.time_on(1) == 0
     expect saved_record().contains("    - Bo (clarification), 0:05\n      - Ann (reply), 0:10\n")
     press(open(), "", "on hold at 0:10")
+  })
+}
+
+// A terminal sends Alt with a key as Esc and that key.
+fn alt(key: Str) -> Text { "\x1b{key}" }
+
+const backspace = "\x7f"
+
+// Ann has the floor, and "the fare" has been typed as the note of a reply from Bo.
+fn meeting_with_a_note_half_typed() -> HostProcess {
+  process = open_forum()
+  press(process, "p1\r r2\tthe fare", "the fare")
+  process
+}
+
+test "Alt with a key doesn't close the box, and turn the rest of a note into commands"
+    with scenarios {
+  on_machine(() => {
+    process = meeting_with_a_note_half_typed()
+    press(process, alt(each(backspace, "b", "d", "f", "q")), "New reply for Ann")
+    press(process, "is\r", "Added Bo's reply.")
+    _ = tasks.sleep(1s)
+
+    meeting = saved_meeting()
+    expect meeting.is_speaking(ann) and meeting.timer is :running
+    expect meeting.is_raised(1) and meeting.outline.places[1].parent == 0
+    expect meeting.requests[1].person == bo and meeting.requests[1].note.contains("is")
+  })
+}
+
+test "Esc alone closes it, and adds no hand" with scenarios {
+  on_machine(() => {
+    process = meeting_with_a_note_half_typed()
+    process.type_text("\x1b")
+    _ = tasks.sleep(1s)
+    expect not screen(process).contains("New reply") and saved_meeting().requests.size == 1
+  })
+}
+
+test "Alt with a key runs no command, and doesn't say yes to a warning" with scenarios {
+  on_machine(() => {
+    process = open_forum()
+    press(process, "p1\rp2\r ", "Gave Ann the floor.")
+    for key in ["s", "q", "b", " "] { press(process, alt(key), "Gave Ann the floor.") }
+    expect process.exit_code() is none and not screen(process).contains("Allowance")
+
+    press(process, "n", "│ Bo. ")
+    press(process, alt("y"), "Go on to Parks anyway?")
+    press(process, "", "Active: Buses")
+    press(process, "y", "Active: Parks")
   })
 }
