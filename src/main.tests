@@ -632,3 +632,63 @@ test "Alt with a key runs no command, and doesn't say yes to a warning" with sce
     press(process, "y", "Active: Parks")
   })
 }
+
+// Watches a screen without playing all of the output again for each look.
+type Watcher { pane: tui.Pane = tui.Pane.new(80, 24, 0), played: Size = 0 }
+
+// The times go on changing, so this leaves out the digits.
+fn Watcher.look_at(edit self, process: HostProcess) -> Text {
+  output = process.terminal_output()
+  _ = @pane.push(output.bytes[@played..])
+  @played = output.size
+  @pane.frame(0).text().split_in(ascii_set("0123456789")).list().join("")
+}
+
+// Ctrl-U empties a field that starts with text, since Alt may edit that.
+const places_to_type: List<(Text, Text)> = [
+  ("", "Outline"),
+  ("\t", "People"),
+  ("m", "Choose where to move"),
+  ("g", "Choose where to merge"),
+  ("t", "New topic"),
+  ("a", "New person"),
+  ("p", "New point"),
+  ("r4\t", "New reply"),
+  ("c", "New clarification"),
+  ("e", "╭ Note"),
+  ("\x1b[He\x15", "╭ Title"),
+  ("\te\x15", "╭ Name"),
+  ("l", "Most times"),
+  ("L", "╭ Turn length"),
+  ("b", "Allowance for"),
+  ("?", "╭ Keys"),
+  ("\x1b[B\x1b[B\r", "Call Di anyway?"),
+  ("A", "Call Ann anyway?"),
+  ("n", "Go on to Parks anyway?"),
+]
+
+// This goes through main, since how the terminal's bytes are read is decided there.
+test "wherever I am, Alt with any key leaves the screen and the meeting as they were"
+    with scenarios {
+  set_time_limit(120s)
+  on_machine(() => {
+    process = open_forum()
+    press(process, "p1\r c2\r l0\rp3\rp4\r", "Added Di")
+    (keys, shown) = each(places_to_type)
+    press(process, keys, shown)
+    _ = tasks.sleep(10s)  // The notice has gone by then.
+    var watcher = Watcher {}
+    (screen_before, saved_before) = (watcher.look_at(process), saved_meeting())
+
+    ascii = List.filled_by(128, byte => "{Char(u8(byte))}").filter(key => key != "\x1b")
+    for key in ascii + ["é", "陳"] {
+      process.type_text(alt(key))
+      _ = tasks.sleep(100ms)
+      expect (key, watcher.look_at(process)) == (key, screen_before)
+    }
+
+    var only_later = copy saved_before
+    only_later.advance(saved_meeting().clock - saved_before.clock)
+    expect process.exit_code() is none and saved_meeting() == only_later
+  })
+}
