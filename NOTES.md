@@ -37,6 +37,7 @@ So when someone would go past the limit, and only then, `A` gives the same warni
     before.
 20. Once my own folder is back and the disk is well, my meeting is saved again, and no other meeting
     is ever replaced.
+21. What I type for a box never runs as a command because I pressed Alt.
 
 ## Other rules that a user would notice
 - Passing over means that someone who joined the line later gets the floor first.
@@ -89,6 +90,8 @@ So when someone would go past the limit, and only then, `A` gives the same warni
 - An agenda may repeat a title, as `t` may. Only `|` is a bar there, and a full-width `｜` is part of
   the title. An agenda with no topics leaves none active.
 - In the box that asks whose hand it is, digits alone always mean a person's number.
+- A terminal begins the codes of keys such as the arrows with what it sends for Alt-[ and
+  Alt-Shift-O. So if another key is right behind one of those, the two are read as such a code.
 - If undo removes what's highlighted, in either list, the highlight goes to whoever has the floor or
   had it last. If nobody has had it, it goes to the top.
 - For the highlight, a merged topic counts as the one that was merged into. Redoing a merge takes

@@ -8,6 +8,8 @@ import ./view
 
 pub const up = "\x1b[A"
 pub const down = "\x1b[B"
+
+// This has to come last in a press, since with a key right behind it, it means Alt.
 pub const escape = "\x1b"
 
 pub data Desk { app: App, session: ui.Session }
@@ -20,7 +22,7 @@ pub fn Desk.new(take meeting: Meeting = forum()) -> Desk {
 
 // Types the keys, and returns the text on the screen.
 pub fn Desk.press(edit self, keys: Str) -> Text {
-  @session.send_keys(keys, uses_alt: false)
+  @session.send_keys(keys)
   @draw().text()
 }
 

@@ -39,9 +39,6 @@ const time_to_stop = 5s
 const save_interval = 1s
 const longest_rest = 5s
 
-// Esc and a quick second key are two commands here, and never Alt.
-const screen_options = ui.Options { uses_alt: false }
-
 // The room won't wait for a full disk, so the meeting goes on after a failure, and the save is
 // tried again. The clock is part of the meeting, so there's always something new to save.
 //
@@ -63,7 +60,7 @@ fn autosave(folder: Path, edit app: App) {
 // Takes over the terminal, runs the view until it ends, and then puts the terminal back.
 fn run_on_screen(folder: Path, edit app: App) -> ui.Ending {
   (ending, received) = terminal.full_screen(time_to_stop, screen => with ScreenIo = screen.io() {
-    ui.run(edit app, screen_options, (edit draft, edit provider) => with ui.View = edit provider {
+    ui.run(edit app, (edit draft, edit provider) => with ui.View = edit provider {
       view.show(edit draft)
       autosave(folder, edit draft)
     })

@@ -46,7 +46,8 @@ test "b sets the allowance of the selected row's topic, and the outline shows it
   var desk = Desk.new()
   expect desk.press("{down}p1\r b").contains("Allowance for Parks")
   expect desk.press("1:60\r").contains("from 0:01 to 999:59.")
-  expect desk.press("{escape}b0:05\r").contains("0:00 of 0:05")
+  _ = desk.press(escape)
+  expect desk.press("b0:05\r").contains("0:00 of 0:05")
   expect desk.app.meeting.outline.topics.map(topic => topic.allowance) == [none, 5]
   expect desk.wait(5s).contains("0:05 of 0:05") and not desk.shows_in(:red, "of 0:05")
   expect desk.wait(1s).contains("0:06 of 0:05") and desk.shows_in(:red, "of 0:05")

@@ -30,7 +30,8 @@ test "the arrows choose between a known name and a new one" {
 
 test "Esc adds nobody, and nor does a number that nobody has" {
   var desk = Desk.new()
-  expect desk.press("pEve{escape}p9\r").contains("New point on Buses")
+  _ = desk.press("pEve{escape}")
+  expect desk.press("p9\r").contains("New point on Buses")
   expect desk.app.meeting.people.size == 4 and desk.app.meeting.requests.is_empty()
 }
 
@@ -211,7 +212,10 @@ test "m carries a thread to the row where Enter is pressed" {
 test "g merges topics, and Esc puts a thread back" {
   expect screen_after("g{down}\r").contains("│Parks + Buses")
   expect screen_after("p1\rg{down}\r").contains("A topic merges with a topic")
-  expect screen_after("p1\rg{down}{escape}\r").contains("Gave Ann the floor.")
+
+  var desk = Desk.new()
+  _ = desk.press("p1\rg{down}{escape}")
+  expect desk.press("\r").contains("Gave Ann the floor.")
 }
 
 test "u undoes a step at a time, and U redoes it" {
@@ -308,7 +312,8 @@ test "a screen of any size can be drawn" (columns: u8, rows: u8) {
   desk.session.resize((Int(columns), Int(rows)))
   _ = desk.press("p陳怡君\r r2\r")
   _ = desk.press("r")
-  _ = desk.press("{escape}?")
+  _ = desk.press(escape)
+  _ = desk.press("?")
 }
 
 test "the arrows move in the outline, even if the meeting began with no topics" {
