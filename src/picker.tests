@@ -1,3 +1,5 @@
+import ./desk { Desk }
+import ./roster { add_people }
 import ./samples { ann, bo, forum }
 
 test "a number picks one person, in either width of digit" {
@@ -25,4 +27,32 @@ test "digits of any length mean the person with that number, or nobody" {
   (first, length) = (each("0", "1", "9", "９"), each(0..=40))
   found = choices(forum(), "{first.repeat(length)}{each("2", "２")}")
   expect if first == "0" or length == 0 { found == [:known(bo)] } else { found.is_empty() }
+}
+
+fn forum_with_long_names() -> Meeting {
+  var meeting = Meeting.new()
+  add_people(edit meeting, "Chen Chih-ming\nYating\nDan Ng\nJoanne\n陳 怡君")
+  _ = meeting.add_topic("Buses")
+  meeting
+}
+
+test "a missing hyphen or space doesn't make a new person" {
+  typed = each("Chihming", "chih ming", "CHIHM", "chenchih")
+  expect choices(forum_with_long_names(), typed) == [:known(0), :newcomer(typed)]
+
+  var desk = Desk.new(forum_with_long_names())
+  expect desk.press("p{typed}\r").contains("Added Chen Chih-ming's point.")
+  expect desk.app.meeting.people.size == 5
+}
+
+test "nor does an extra one, but the match has to start with a word" {
+  (typed, person) = each(("Ya-ting", 1), ("陳怡君", 4), ("Ann", 3), ("-", 0))
+  expect choices(forum_with_long_names(), typed) == [:known(person), :newcomer(typed)]
+}
+
+test "names that differ by a hyphen are still two people, and each finds the other" {
+  var desk = Desk.new(forum_with_long_names())
+  expect desk.press("aChihming\r").contains("Added Chihming as number 6.")
+  expect choices(desk.app.meeting, "Chihming") == [:known(5), :known(0)]
+  expect choices(desk.app.meeting, "Chih-ming") == [:known(0), :known(5), :newcomer("Chih-ming")]
 }
