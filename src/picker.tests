@@ -1,3 +1,4 @@
+import random
 import ./desk { Desk }
 import ./roster { add_people }
 import ./samples { ann, bo, forum }
@@ -55,4 +56,63 @@ test "names that differ by a hyphen are still two people, and each finds the oth
   expect desk.press("aChihming\r").contains("Added Chihming as number 6.")
   expect choices(desk.app.meeting, "Chihming") == [:known(5), :known(0)]
   expect choices(desk.app.meeting, "Chih-ming") == [:known(0), :known(5), :newcomer("Chih-ming")]
+}
+
+// There are few of these, so that names often overlap.
+const pieces: List<Text> = ["a", "A", "b", "陳", " ", "-"]
+
+fn draw_text(edit rng: random.Rng, longest: Int) -> Text {
+  var text = ""
+  for _ in 0..=rng.below(longest) { text.add(pieces[rng.below(pieces.size)]) }
+  text
+}
+
+fn as_read(text: Str) -> Text { text.lower_ascii().words().list().join(" ") }
+
+fn letters(chars: [Char]) -> List<Char> { chars.filter(char => char is not ' ' | '-') }
+
+// Tries the name from its start, and from after each space or hyphen.
+fn is_found_from_a_word(name: Str, typed: Str) -> Bool {
+  (chars, wanted) = (as_read(name).char_list(), letters(as_read(typed).char_list()))
+  for at in 0..chars.size {
+    is_a_start = at == 0 or chars[at - 1] is ' ' | '-'
+    if is_a_start
+        and not wanted.is_empty()
+        and letters(chars[at..]).first_items(wanted.size) == wanted {
+      return true
+    }
+  }
+
+  false
+}
+
+test "whatever the names and the typing, the box lists just who it should, in order" {
+  var rng = random.new(each(1, 2, 3)), meeting = Meeting.new(), extras = 0
+  while meeting.people.size < 20 {
+    if label(draw_text(edit rng, 8)) is some(name) {
+      _ = meeting.add_person(name) catch _ {}
+    }
+  }
+
+  for _ in 0..300 {
+    typed = draw_text(edit rng, 5)
+    var same = List<Choice>(), holding_it = List<Choice>(), from_a_word = List<Choice>()
+    for id, person in meeting.people {
+      if as_read(person.name) == as_read(typed) {
+        same.push(:known(id))
+      } else if as_read(person.name).contains(as_read(typed)) {
+        holding_it.push(:known(id))
+      } else if is_found_from_a_word(person.name, typed) {
+        from_a_word.push(:known(id))
+      }
+    }
+
+    var expected = same + holding_it + from_a_word
+    if same.is_empty() and label(typed) is some(name) { expected.push(:newcomer(name)) }
+    expect (typed, choices(meeting, typed)) == (typed, expected)
+    extras += from_a_word.size
+  }
+
+  // Many have to have been found only from a word, or this would test little.
+  expect extras >= 100
 }
