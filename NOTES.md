@@ -90,6 +90,10 @@ So when someone would go past the limit, and only then, `A` gives the same warni
 - An agenda may repeat a title, as `t` may. Only `|` is a bar there, and a full-width `｜` is part of
   the title. An agenda with no topics leaves none active.
 - In the box that asks whose hand it is, digits alone always mean a person's number.
+- That box lists the person with the typed name, then those whose names contain it, then those who
+  are found from the start of a word once spaces and hyphens (`-`) are left out, and then someone
+  new, unless the name is taken. Each group is in number order. Spaces and hyphens alone find nobody
+  extra, and names that differ by one are still two people's.
 - A terminal begins the codes of keys such as the arrows with what it sends for Alt-[ and
   Alt-Shift-O. So if another key is right behind one of those, the two are read as such a code.
 - If undo removes what's highlighted, in either list, the highlight goes to whoever has the floor or

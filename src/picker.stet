@@ -2,6 +2,8 @@
 import ./meeting { Meeting, PersonId }
 import ./words { Label, is_digits, label, name_key, tidy, whole_number }
 
+const word_breaks = ascii_set(" -")
+
 pub type Choice = known(PersonId) | newcomer(Label)
 
 // Lists who the text could mean, with the likeliest first. Digits mean a person's number, which
@@ -15,12 +17,36 @@ pub fn choices(meeting: Meeting, typed: Str) -> List<Choice> {
 
   exact = meeting.find_person(name)
   part = name_key(name)
-  var found = List<Choice>()
+  joined_part = words_of(part).join("")
+  var found = List<Choice>(), spelled_otherwise = List<Choice>()
   if exact is some(id) { found.push(:known(id)) }
   for id, person in meeting.people {
-    if id != exact and name_key(person.name).contains(part) { found.push(:known(id)) }
+    if id == exact { continue }
+    key = name_key(person.name)
+    if key.contains(part) {
+      found.push(:known(id))
+    } else if begins_from_a_word(key, joined_part) {
+      spelled_otherwise.push(:known(id))
+    }
   }
 
+  found.append(spelled_otherwise)
   if exact is none and label(name) is some(new_name) { found.push(:newcomer(new_name)) }
   found
+}
+
+fn words_of(key: Str) -> List<Str> { key.split_in(word_breaks).list() }
+
+// Says whether the name's words, run together from any one of them on, begin with the text.
+fn begins_from_a_word(key: Str, text: Str) -> Bool {
+  if text.is_empty() { return false }
+  words = words_of(key)
+  joined = words.join("")
+  var start = 0
+  for word in words {
+    if joined[start..].starts_with(text) { return true }
+    start += word.size
+  }
+
+  false
 }
