@@ -497,6 +497,14 @@ pub fn App.pick_up(edit self, how: Rearrangement) {
 
 // If it can't go on the selected row, it's still carried, so that another can be chosen.
 pub fn App.put_down(edit self, carried: Carried) {
+  // Every clarification still asks whom it did, unless it's the one that was picked up.
+  claim @meeting.requests == old @meeting.requests
+  claim every id, before in old @meeting.outline.places {
+    if @meeting.requests[id].kind is :clarification and carried.item != :request(id) {
+      @meeting.outline.places[id].parent == before.parent
+    }
+  }
+
   target = @selected else panic("there's a selection while there's a topic")
   (what, destination) = (@describe(carried.item), @describe(target))
   renumbering = @meeting.outline.renumbering(carried.how, carried.item, target)

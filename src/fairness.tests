@@ -266,7 +266,7 @@ pub fn Model.merge(edit self, item: Item, target: Item) -> Bool {
   if not @move(item, target) { return false }
   @hands[top].is_parked = false
   for edit hand in @hands {
-    if hand.parent == top { hand.parent = other }
+    if hand.parent == top and hand.kind != :clarification { hand.parent = other }
   }
 
   true
@@ -474,6 +474,7 @@ pub fn Pair.expect_agreement(self) {
   for id, hand in model.hands {
     expect real.is_open(id) == model.is_open(id) and real.hand_wait(id) == hand.waited
     expect real.outline.places[id].depth == model.chain(id).size - 1
+    expect (real.outline.places[id].parent else -1) == hand.parent
   }
 
   for waiter in model.queue {
