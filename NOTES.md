@@ -38,6 +38,7 @@ So when someone would go past the limit, and only then, `A` gives the same warni
 20. Once my own folder is back and the disk is well, my meeting is saved again, and no other meeting
     is ever replaced.
 21. What I type for a box never runs as a command because I pressed Alt.
+22. Merging never changes who is asked by a clarification, other than one that I picked up.
 
 ## Other rules that a user would notice
 - Passing over means that someone who joined the line later gets the floor first.
@@ -46,8 +47,8 @@ So when someone would go past the limit, and only then, `A` gives the same warni
 - The facilitator may go past the limit after a warning.
 - An answer passes people over as any turn does. If the person asked has no hand up, they count as
   joining the back of the line. Their reply isn't added until any warning has been accepted.
-- The person asked is whoever's request the clarification is under now, after any move or merge,
-  even if that request is still waiting or was lowered.
+- The person asked is whoever's request the clarification is under now, even if that request is
+  still waiting or was lowered.
 - Any hand of theirs directly under the clarification can be the answer, whatever its kind, and even
   if it's parked. The earliest is the one that was raised first.
 - Someone with several hands up has one place in line. They go to the back after each turn, and the
@@ -61,7 +62,9 @@ So when someone would go past the limit, and only then, `A` gives the same warni
 - No time passes while Ctrl-Z has suspended the program either, but the timer isn't put on hold.
 - Speaking time goes with its thread when that's moved or merged to another topic.
 - Merging a thread puts its first request, and the direct replies to it, directly under the other
-  request. No hand is lowered, even if one person now has two there.
+  request. No hand is lowered, even if one person now has two there. A clarification directly under
+  the first request stays there, with all that's under it, whether it's waiting, finished or
+  lowered.
 - Merged topics keep both titles. A merged topic is active if either was, and has the sum of any
   allowances, even if that's over 999:59. Moving a topic changes only its position.
 - A thread that's parked itself stays parked when it's moved. Otherwise, what's moved or merged is

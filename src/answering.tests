@@ -251,3 +251,13 @@ test "the question goes with Ann to another topic, and asks Cy only if it's pick
   _ = desk.carry(each("m", "g"), bos_question, cys_point)
   expect desk.press("A").contains("Gave Cy the floor.") and desk.app.meeting.is_speaking(cy)
 }
+
+test "a question that's waiting or lowered stays too, with the hand that's under it" {
+  var desk = before_the_merge()
+  desk.select(anns_point)
+  _ = desk.press("c4\r")
+  desk.select(4)
+  _ = desk.press("r1\r{each("", "x")}")
+  _ = desk.carry("g", anns_point, cys_point)
+  expect desk.parents() == [none, cys_point, cys_point, anns_point, anns_point, 4]
+}

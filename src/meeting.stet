@@ -217,7 +217,17 @@ pub fn Meeting.rearrange(edit self, how: Rearrangement, item: Item, target: Item
   claim identical(self, Meeting { ..old self, outline: @outline })
   claim if fails { identical(self, old self) }
 
-  @outline.rearrange(how, item, target)
+  // Only a clarification is left under the first request of a thread that's merged.
+  claim if succeeds and how is :merge and item is :request(top) and target is :request(into) {
+    every id, before in old @outline.places {
+      if before.parent == top {
+        @outline.places[id].parent == if @requests[id].kind is :clarification { top } else { into }
+      }
+    }
+  }
+
+  is_question = @requests.map(request => request.kind is :clarification)
+  @outline.rearrange(how, item, target, is_question)
 }
 
 // Ends the current turn, if there is one, and starts timing this request.

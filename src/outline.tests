@@ -49,9 +49,11 @@ test "parking covers a whole thread, and an inner one stays parked when the oute
   expect outline.set_aside() == [2, 4]
 }
 
-fn sketch_after(how: Rearrangement, item: Item, target: Item) -> Text {
+const no_questions = [false; 6]
+
+fn sketch_after(how: Rearrangement, item: Item, target: Item, questions: [Int] = []) -> Text {
   var outline = sample()
-  _ = outline.rearrange(how, item, target)
+  _ = outline.rearrange(how, item, target, List.filled_by(6, id => questions.has(id)))
   outline.sketch()
 }
 
@@ -63,6 +65,13 @@ test "a thread moves whole" {
 test "merged threads share their replies" {
   expect sketch_after(:merge, :request(0), :request(1)) == "[Buses] 3 [Parks] 1 .0 .2 ..4 .5"
   expect sketch_after(:merge, :request(2), :request(0)) == "[Buses] 0 .2 .4 .5 3 [Parks] 1"
+}
+
+test "a question stays under what it asks about, with all that's under it" {
+  expect sketch_after(:merge, :request(0), :request(1), questions: [2])
+    == "[Buses] 3 [Parks] 1 .0 ..2 ...4 .5"
+  expect sketch_after(:merge, :request(2), :request(3), questions: [2, 4])
+    == "[Buses] 0 .5 3 .2 ..4 [Parks] 1"
 }
 
 test "topics are reordered and merged with their threads" {
@@ -78,17 +87,18 @@ test "a thread can't go inside itself, or merge with a topic" {
     each(Rearrangement.all),
     :request(0),
     :request(each(0, 2, 4)),
+    no_questions,
   ) fails IntoItself {}
-  expect outline.rearrange(:merge, :topic(1), :topic(1)) fails IntoItself {}
-  expect outline.rearrange(:merge, :request(0), :topic(1)) fails Mismatched {}
+  expect outline.rearrange(:merge, :topic(1), :topic(1), no_questions) fails IntoItself {}
+  expect outline.rearrange(:merge, :request(0), :topic(1), no_questions) fails Mismatched {}
   expect outline == sample()
 }
 
 test "a parked thread stays parked when it's moved, and joins the other when it's merged" {
   var outline = sample()
   outline.set_parked(:request(2), true)
-  _ = outline.rearrange(:move, :request(2), :topic(1))
+  _ = outline.rearrange(:move, :request(2), :topic(1), no_questions)
   expect outline.set_aside() == [2, 4]
-  _ = outline.rearrange(:merge, :request(2), :request(3))
+  _ = outline.rearrange(:merge, :request(2), :request(3), no_questions)
   expect outline.set_aside().is_empty()
 }

@@ -65,14 +65,16 @@ pub fn Outline.move_thread(edit self, top: RequestId, under: Item) {
 }
 
 // The thread's first request and the direct replies to it all go directly under `into`, so that
-// two discussions of one point become one, and no deeper than they were.
-pub fn Outline.merge_threads(edit self, top: RequestId, into: RequestId) {
-  require top < @places.size, into < @places.size
+// two discussions of one point become one, and no deeper than they were. But a question is for
+// whoever it's under, so it stays there. `is_question` says which requests those are.
+pub fn Outline.merge_threads(edit self, top: RequestId, into: RequestId, is_question: [Bool]) {
+  require top < @places.size, into < @places.size, is_question.size == @places.size
   claim @places.size == old @places.size and @topics == old @topics and @active == old @active
   claim fails == (old self).descends(into, top)
   claim if succeeds {
     every id, before in old @places {
-      @places[id].parent == (if id == top or before.parent == top { into } else { before.parent })
+      goes_over = id == top or (before.parent == top and not is_question[id])
+      @places[id].parent == (if goes_over { into } else { before.parent })
         and @places[id].is_parked == (before.is_parked and id != top)
     }
   }
@@ -81,16 +83,12 @@ pub fn Outline.merge_threads(edit self, top: RequestId, into: RequestId) {
   @places[top].is_parked = false
   for id in 0..@places.size {
     invariant every other, before in old @places {
-      @places[other].parent
-          == (if other == top or (other < id and before.parent == top) {
-            into
-          } else {
-            before.parent
-          })
+      has_gone = other == top or (other < id and before.parent == top and not is_question[other])
+      @places[other].parent == (if has_gone { into } else { before.parent })
         and @places[other].is_parked == (before.is_parked and other != top)
     }
 
-    if @places[id].parent == top {
+    if @places[id].parent == top and not is_question[id] {
       @move_thread(id, :request(into)) catch _ { panic("`into` is outside the whole thread") }
     }
   }
@@ -190,8 +188,14 @@ pub type Rearrangement = move | merge
 
 // Moves or merges one item's thread to another item, and returns where the result is. A topic
 // that's moved to a request takes the position of that request's topic.
-pub fn Outline.rearrange(edit self, how: Rearrangement, item: Item, target: Item) -> Item {
-  require @has(item), @has(target)
+pub fn Outline.rearrange(
+  edit self,
+  how: Rearrangement,
+  item: Item,
+  target: Item,
+  is_question: [Bool],
+) -> Item {
+  require @has(item), @has(target), is_question.size == @places.size
   claim @places.size == old @places.size
 
   match (how, item, target) {
@@ -205,7 +209,7 @@ pub fn Outline.rearrange(edit self, how: Rearrangement, item: Item, target: Item
       :topic(to)
     }
     (:merge, :request(top), :request(into)) => {
-      @merge_threads(top, into)
+      @merge_threads(top, into, is_question)
       target
     }
     (:merge, :topic(from), :topic(into)) => :topic(@merge_topics(from, into))
