@@ -539,6 +539,17 @@ test "a bad agenda or turn length starts no meeting" with scenarios {
   })
 }
 
+test "the refusal of a bad length reads as one sentence" with scenarios {
+  on_machine(() => {
+    write_file("agenda.txt", "Buses | 0\n")
+    result = run_command("forum --agenda agenda.txt")
+    expect result.exit_code == 1
+    expect result.stderr
+      == "who-speaks-next: line 1 of --agenda has a bad length, which must be like 20 or 1:30, "
+        + "from 0:01 to 999:59\n"
+  })
+}
+
 test "a turn and a topic that ran over are over by as much when it's opened again" with scenarios {
   on_machine(() => {
     write_file("agenda.txt", "Buses | 0:05\nParks | 10\nBudget\n")
