@@ -1,11 +1,5 @@
 # Notes
 
-## Open question
-Should an answer be let off the limit on passing over? `A` is meant to give the floor straight to the
-person asked, but that passes over those ahead of them in line, and rule 8 has no exception for it.
-So when someone would go past the limit, and only then, `A` gives the same warning as Enter. Until
-`y`, the seconds are still the asker's. With a long line and a low limit, that will be common.
-
 ## Rules that must always hold
 1. Parking my thread and bringing it back never erases my waiting time, or my place in line.
 2. The program never proposes passing me over more than the agreed number of times.
@@ -45,8 +39,10 @@ So when someone would go past the limit, and only then, `A` gives the same warni
 - Someone whose hands are all parked, or outside the active topic, isn't passed over. They keep
   their place and their count, and their waiting time goes on growing.
 - The facilitator may go past the limit after a warning.
-- An answer passes people over as any turn does. If the person asked has no hand up, they count as
-  joining the back of the line. Their reply isn't added until any warning has been accepted.
+- An answer passes people over as any turn does. It isn't let off the limit, or questions and
+  answers could keep a quiet person waiting with no warning. If the person asked has no hand up,
+  they count as joining the back of the line. Their reply isn't added until any warning has been
+  accepted.
 - The person asked is whoever's request the clarification is under now, even if that request is
   still waiting or was lowered.
 - Any hand of theirs directly under the clarification can be the answer, whatever its kind, and even
