@@ -97,6 +97,22 @@ assert saved["requests"][REQUESTS]["person"] == CHAIN - 2
 assert saved["outline"]["places"][REQUESTS]["parent"] == CHAIN - 1
 assert sum(person["passes"] for person in saved["people"]) == CHAIN - 2
 
+# Every hand is under the first, and every other one is a clarification. Merge the first into the
+# last, and then add a hand by a name with a stray hyphen, and press Alt-Backspace in its note.
+save_meeting("merge", is_last_round=False)
+saved = json.load(open("merge/meeting.json"))
+for id in range(1, REQUESTS - 1):
+    saved["requests"][id]["kind"] = "clarification" if id % 2 else "reply"
+    saved["outline"]["places"][id] = {"topic": 0, "parent": 0, "depth": 1}
+with open("merge/meeting.json", "w") as file:
+    json.dump(saved, file)
+
+saved, record = work(["merge"], "Outline", "\x1b[Bg\x1b[F\rp與會-者299\tfare\x1b\x7fis\r")
+parents = [spot.get("parent") for spot in saved["outline"]["places"][1:REQUESTS - 1]]
+assert parents == [0 if id % 2 else REQUESTS - 1 for id in range(1, REQUESTS - 1)]
+assert len(saved["people"]) == PEOPLE and saved["requests"][REQUESTS]["person"] == 299
+assert saved["requests"][REQUESTS]["note"].endswith("is")
+
 with open("agenda.txt", "w") as file:
     file.writelines(f"議題{n} | 999:59\n" for n in range(AGENDA))
 
