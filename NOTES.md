@@ -95,6 +95,7 @@
   extra, and names that differ by one are still two people's.
 - A terminal begins the codes of keys such as the arrows with what it sends for Alt-[ and
   Alt-Shift-O. So if another key is right behind one of those, the two are read as such a code.
+  Esc with another Esc right behind it still cancels.
 - If undo removes what's highlighted, in either list, the highlight goes to whoever has the floor or
   had it last. If nobody has had it, it goes to the top.
 - For the highlight, a merged topic counts as the one that was merged into. Redoing a merge takes
