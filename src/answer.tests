@@ -1,4 +1,4 @@
-import ./samples { ann, bo, buses, cy, forum }
+import ./testing/samples { ann, bo, buses, cy, forum }
 
 // Bo has the floor, with a clarification under Ann's point. Her hand is still up.
 fn meeting_with_a_question() -> Meeting {

@@ -1,10 +1,10 @@
 // Letting the person who was asked answer at once, from the keyboard.
 import ./agenda { add_topics }
-import ./desk { Desk, down, escape, up }
 import ./meeting { Meeting }
 import ./record
 import ./roster { add_people }
-import ./samples { ann, bo, cy, di, parks }
+import ./testing/desk { Desk, down, escape, up }
+import ./testing/samples { ann, bo, cy, di, parks }
 
 const home = "\x1b[H"
 const end = "\x1b[F"

@@ -1,7 +1,7 @@
 // The highlight stays on the person or the topic that the facilitator put it on.
-import ./desk { Desk, down, escape, up }
 import ./meeting { Meeting }
 import ./roster { add_people }
+import ./testing/desk { Desk, down, escape, up }
 
 fn desk_after(keys: Str) -> Desk {
   var meeting = Meeting.new()

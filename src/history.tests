@@ -1,4 +1,4 @@
-import ./samples { ann, bo, buses, forum }
+import ./testing/samples { ann, bo, buses, forum }
 
 test "undoing a wrong call gives the seconds back to the real speaker, and redo takes them again" {
   var meeting = forum()

@@ -1,10 +1,10 @@
 // Works whole meetings from the keyboard. After each key, the meeting and the numbers on the screen
 // have to be those of the plain model in fairness.tests.
 import random
-import ./desk { Desk, down, escape }
 import ./fairness { Model, Pair, Step, time }
 import ./meeting { Kind }
 import ./outline { Item, Rearrangement }
+import ./testing/desk { Desk, down, escape }
 
 const people = 6
 const home = "\x1b[H"

@@ -1,5 +1,4 @@
 // These tests run the real main on a simulated machine, where waiting takes no time.
-import io
 import json
 import tasks
 import extra/tui
@@ -7,7 +6,7 @@ import server/scenarios {
   HostProcess, becomes_true, consistently, main_host, power_loss, read_file, remove_file,
   run_command, set_disk_fault, start_command, write_file,
 }
-import ./samples { ann, bo }
+import ./testing/samples { ann, bo }
 
 fn on_machine(scene: fn()) { scenarios.run(main, autostart: false, scene) }
 

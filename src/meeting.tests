@@ -1,4 +1,4 @@
-import ./samples { ann, bo, buses, cy, forum, parks }
+import ./testing/samples { ann, bo, buses, cy, forum, parks }
 
 test "two people can't have the same name" {
   var meeting = forum()

@@ -1,10 +1,10 @@
 // Names that read the same are one person's, however they reach the program.
 import error
-import ./desk { Desk }
 import ./meeting { Meeting }
 import ./picker { choices }
 import ./roster { add_people }
-import ./samples { forum }
+import ./testing/desk { Desk }
+import ./testing/samples { forum }
 
 // Spreadsheets, web pages and chat programs leave these in the text that's copied from them.
 const invisible: List<Text> = ["\u{feff}", "\u{200b}", "\u{200d}", "\u{2060}", "\u{ad}", "\u{3164}"]

@@ -1,7 +1,7 @@
 import random
-import ./desk { Desk }
 import ./roster { add_people }
-import ./samples { ann, bo, forum }
+import ./testing/desk { Desk }
+import ./testing/samples { ann, bo, forum }
 
 test "a number picks one person, in either width of digit" {
   expect choices(forum(), "2") == [:known(bo)] and choices(forum(), "２") == [:known(bo)]

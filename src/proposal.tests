@@ -1,4 +1,4 @@
-import ./samples { ann, bo, buses, cy, di, forum, parks }
+import ./testing/samples { ann, bo, buses, cy, di, forum, parks }
 
 // Has the person make a point on the buses, and returns it.
 fn Meeting.hear(edit self, person: PersonId, seconds: Size) -> RequestId {

@@ -1,6 +1,6 @@
-import ./markdown { items_under }
 import ./roster { add_people }
-import ./samples { ann, bo, buses, cy, di, forum, parks }
+import ./testing/markdown { items_under }
+import ./testing/samples { ann, bo, buses, cy, di, forum, parks }
 import ./words { Label, label }
 
 test "the record of a short meeting" {

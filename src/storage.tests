@@ -2,7 +2,7 @@
 // folder is by watching what's in it, and shares nothing with the program's way of telling.
 import random
 import system { FakeDisk }
-import ./samples { forum }
+import ./testing/samples { forum }
 
 with Fs, Disk, FileInfo, FileControl = FakeDisk.new()
 

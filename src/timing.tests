@@ -1,10 +1,10 @@
 // Running a meeting to a timed agenda, from the keyboard.
 import ./agenda { add_topics }
-import ./desk { Desk, down, escape, up }
 import ./meeting { Meeting }
 import ./proposal { propose }
 import ./record
 import ./roster { add_people }
+import ./testing/desk { Desk, down, escape, up }
 
 const home = "\x1b[H"
 const end = "\x1b[F"

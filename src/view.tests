@@ -1,6 +1,5 @@
-import extra/tui
-import ./desk { Desk, down, escape, up }
-import ./samples { ann, bo, buses, cy, forum }
+import ./testing/desk { Desk, down, escape, up }
+import ./testing/samples { ann, bo, buses, cy, forum }
 
 fn screen_after(keys: Str) -> Text {
   var desk = Desk.new()

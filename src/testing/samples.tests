@@ -1,6 +1,6 @@
 // Meetings for tests to start from.
-import ./meeting { Meeting, PersonId }
-import ./outline { Item }
+import ../meeting { Meeting, PersonId }
+import ../outline { Item }
 
 pub const ann: PersonId = 0
 pub const bo: PersonId = 1

@@ -1,10 +1,10 @@
 // The facilitator's screen and keyboard. A Session runs the view with no terminal.
 import extra/term_ui as ui
 import extra/tui
-import ./app { App }
-import ./meeting { Meeting }
+import ../app { App }
+import ../meeting { Meeting }
+import ../view
 import ./samples { forum }
-import ./view
 
 pub const up = "\x1b[A"
 pub const down = "\x1b[B"
