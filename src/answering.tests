@@ -1,24 +1,13 @@
 // Letting the person who was asked answer at once, from the keyboard.
-import ./agenda { add_topics }
-import ./meeting { Meeting }
 import ./record
-import ./roster { add_people }
-import ./testing/desk { Desk, down, escape, up }
+import ./testing/desk { Desk, desk_with }
+import ./testing/keys { down, end, escape, home, up }
+import ./testing/reading { single_spaced }
 import ./testing/samples { ann, bo, cy, di, parks }
-
-const home = "\x1b[H"
-const end = "\x1b[F"
-
-fn new_desk() -> Desk {
-  var meeting = Meeting.new()
-  add_people(edit meeting, "Ann\nBo\nCy\nDi")
-  add_topics(edit meeting, "Buses\nParks") catch _ { panic("it's a good agenda") }
-  Desk.new(meeting)
-}
 
 // Ann has spoken on Buses for 0:20, and Bo has been asking her to clarify for 0:05.
 fn after_the_opening() -> Desk {
-  var desk = new_desk()
+  var desk = desk_with()
   _ = desk.press("p1\r ")
   _ = desk.wait(20s)
   _ = desk.press("c2\r ")
@@ -120,7 +109,7 @@ test "with no person asked, A only says why" {
     ("c2\r ", "the clarification is directly under its topic"),
     ("p1\r c1\r ", "the clarification is under its speaker's own request"),
   )
-  var desk = new_desk()
+  var desk = desk_with()
   _ = desk.press("{keys}aEve\ru{home}")
   before = copy desk.app
   expect desk.press("A").contains("Nobody was asked: {reason}.")
@@ -129,8 +118,8 @@ test "with no person asked, A only says why" {
 }
 
 test "at 80 by 24, ? lists A, and all of its box is in sight" {
-  var desk = new_desk()
-  screen = desk.press("?").words().list().join(" ")
+  var desk = desk_with()
+  screen = single_spaced(desk.press("?"))
   for text in ["╭ Keys", "A Let the person who was asked to clarify answer at once", "Esc closes"] {
     expect screen.contains(text)
   }
@@ -148,11 +137,8 @@ test "an answer that would go past the limit takes a warning, and nothing but y 
   before = copy warned.app
   screen = warned.press("A")
   expect screen.contains("Call Ann anyway?") and screen.contains("agreed limit for Cy, Di.")
-  for byte in 0..128 {
-    var desk = copy warned
-    _ = desk.press("{Char(u8(byte))}")
-    expect (desk.app.meeting != before.meeting) == (byte == 'y')
-  }
+  expect warned.app.meeting == before.meeting
+  warned.expect_only_y_to_say_yes()
 
   expect not warned.press(escape).contains("anyway?") and warned.app.history == before.history
   expect warned.app.meeting == before.meeting and warned.app.selected == before.selected
@@ -199,7 +185,7 @@ const bos_question = 3
 // Cy has spoken for 0:10 and Ann for 0:20, on Buses unless `to_cys_topic` leads elsewhere. Di has a
 // reply waiting for Ann, and Bo has been asking her to clarify for 0:05.
 fn before_the_merge(to_cys_topic: Str = "") -> Desk {
-  var desk = new_desk()
+  var desk = desk_with()
   _ = desk.press("{to_cys_topic}p3\r ")
   _ = desk.wait(10s)
   _ = desk.press("{home}p1\r ")

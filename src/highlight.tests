@@ -1,12 +1,10 @@
 // The highlight stays on the person or the topic that the facilitator put it on.
 import ./meeting { Meeting }
-import ./roster { add_people }
-import ./testing/desk { Desk, down, escape, up }
+import ./testing/desk { Desk, desk_with }
+import ./testing/keys { down, end, escape, up }
 
-fn desk_after(keys: Str) -> Desk {
-  var meeting = Meeting.new()
-  add_people(edit meeting, "Ann\nBo\nCy")
-  var desk = Desk.new(meeting)
+fn three_people_after(keys: Str) -> Desk {
+  var desk = desk_with(agenda: "", roster: "Ann\nBo\nCy")
   _ = desk.press(keys)
   desk
 }
@@ -17,7 +15,7 @@ fn people_on(screen: Str) -> List<Text> {
 }
 
 test "Bo stays highlighted when his time passes Ann's" {
-  var desk = desk_after("tBuses\rp1\rp2\r ")
+  var desk = three_people_after("tBuses\rp1\rp2\r ")
   _ = desk.wait(5s)
   _ = desk.press(" ")
   expect people_on(desk.wait(2s)) == ["Cy", "Bo", "Ann"]
@@ -29,7 +27,7 @@ test "Bo stays highlighted when his time passes Ann's" {
 }
 
 test "Ann stays highlighted when Space gives her the floor" {
-  var desk = desk_after("tBuses\rp1\rp2\r\t")
+  var desk = three_people_after("tBuses\rp1\rp2\r\t")
   expect people_on(desk.press(" ")) == ["Bo", "Ann", "Cy"] and desk.app.meeting.is_speaking(0)
   expect desk.highlighted() == "1 Ann -"
   _ = desk.press("e")
@@ -102,7 +100,7 @@ test "among the people, only the arrows move the highlight off someone who's the
 
 test "if undo removes the highlighted person, it goes to the latest speaker, or else to the top" {
   (keys, name) = each(("", "Ann"), ("p2\r ", "Bo"), ("p2\r s", "Bo"))
-  var desk = desk_after("tBuses\r{keys}aEve\r\t{down}{down}{down}")
+  var desk = three_people_after("tBuses\r{keys}aEve\r\t{down}{down}{down}")
   expect desk.highlighted_name() == "Eve"
   _ = desk.press("u")
   expect desk.highlighted_name() == name
@@ -111,7 +109,7 @@ test "if undo removes the highlighted person, it goes to the latest speaker, or 
 }
 
 test "a click chooses a person, and a click on the outline lets go of them" {
-  var desk = desk_after("tBuses\rp1\rp2\r")
+  var desk = three_people_after("tBuses\rp1\rp2\r")
   _ = desk.press("\x1b[<0;55;9M\x1b[<0;55;9m")
   expect desk.highlighted_name() == "Bo"
   expect people_on(desk.press(" "))[0] == "Bo" and desk.highlighted_name() == "Bo"
@@ -143,11 +141,11 @@ test "a list that followed someone to the back shows the front again from the ou
   expect people_on(desk.press("\t"))[0] == "P2"
 
   // Where the facilitator scrolls it, it stays.
-  expect not people_on(desk.press("\t\x1b[F\t")).has("P2")
+  expect not people_on(desk.press("\t{end}\t")).has("P2")
 }
 
 test "while the front is in sight, leaving the list doesn't move its highlight" {
-  var desk = desk_after("tBuses\rp1\rp2\r\t \t\t")
+  var desk = three_people_after("tBuses\rp1\rp2\r\t \t\t")
   expect desk.highlighted_name() == "Ann"
 }
 
@@ -156,7 +154,7 @@ const three_topics = "tBuses\rtParks\rtBudget\r"
 fn Desk.titles(self) -> List<Text> { @app.meeting.outline.topics.map(topic => "{topic.title}") }
 
 test "Budget stays highlighted when its move is undone and redone" {
-  var desk = desk_after("{three_topics}m{up}{up}\ru")
+  var desk = three_people_after("{three_topics}m{up}{up}\ru")
   expect desk.titles() == ["Buses", "Parks", "Budget"] and desk.highlighted() == "Budget 0:00"
   _ = desk.press("U")
   expect desk.titles() == ["Budget", "Buses", "Parks"] and desk.highlighted() == "Budget 0:00"
@@ -165,7 +163,7 @@ test "Budget stays highlighted when its move is undone and redone" {
 }
 
 test "Budget is highlighted when a merge into it is undone" {
-  var desk = desk_after("{three_topics}{up}{up}g{down}{down}\r")
+  var desk = three_people_after("{three_topics}{up}{up}g{down}{down}\r")
   expect desk.highlighted() == "Budget + Buses 0:00"
   _ = desk.press("u")
   expect desk.highlighted() == "Budget 0:00"
@@ -173,7 +171,7 @@ test "Budget is highlighted when a merge into it is undone" {
 
 test "if undo removes the highlighted topic, it goes to the latest speaker, or else to the top" {
   (keys, row) = each(("", "Buses 0:00"), ("p2\r ", "• Bo speaking 0:00"))
-  var desk = desk_after("tBuses\rtParks\r{keys}tBudget\ru")
+  var desk = three_people_after("tBuses\rtParks\r{keys}tBudget\ru")
   expect desk.highlighted() == row
   _ = desk.press("U")
   expect desk.highlighted() == row

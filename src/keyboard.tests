@@ -4,10 +4,11 @@ import random
 import ./fairness { Model, Pair, Step, time }
 import ./meeting { Kind }
 import ./outline { Item, Rearrangement }
-import ./testing/desk { Desk, down, escape }
+import ./testing/desk { Desk }
+import ./testing/keys { down, escape, home }
+import ./testing/reading { agenda_line_on, single_spaced }
 
 const people = 6
-const home = "\x1b[H"
 
 // Each number picks a person, a row or an amount.
 type Key =
@@ -285,7 +286,7 @@ fn Room.park(edit self, item: Item) {
 fn panel_rows(lines: [Str], is_right: Bool) -> List<Text> {
   lines
     .filter_map(line => line.split_text("│").get(if is_right { 3 } else { 1 }))
-    .map(row => row.words().list().join(" "))
+    .map(row => single_spaced(row))
     .filter(row => not row.is_empty())
 }
 
@@ -351,7 +352,7 @@ fn Room.expect_true_agenda_line(self, screen: Str) {
     })
   }
 
-  line = screen.lines()[5].words().list().join(" ")
+  line = agenda_line_on(screen)
   expect if parts.is_empty() { line.starts_with("╭ Outline") } else { line == parts.join(" ") }
 }
 

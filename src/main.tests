@@ -6,6 +6,8 @@ import server/scenarios {
   HostProcess, becomes_true, consistently, main_host, power_loss, read_file, remove_file,
   run_command, set_disk_fault, start_command, write_file,
 }
+import ./testing/keys { alt, backspace, down, escape, home }
+import ./testing/reading { agenda_line_on, single_spaced }
 import ./testing/samples { ann, bo }
 
 fn on_machine(scene: fn()) { scenarios.run(main, autostart: false, scene) }
@@ -269,7 +271,7 @@ fn expect_saving_to_start_again(failing_steps: [Int]) {
   process.type_text("q")
   expect process.wait_for_exit(5s) == 0
 
-  people = screen(open()).words().list().join(" ")
+  people = single_spaced(screen(open()))
   expect people.contains("1 Ann 0:06") and people.contains("2 Bo 0:20")
 }
 
@@ -497,7 +499,7 @@ test "the active topic and the lengths survive a kill" with scenarios {
     _ = tasks.sleep(1s)
     process.signal(:kill)
     _ = tasks.sleep(1s)
-    line = screen(open()).lines()[5].words().list().join(" ")
+    line = agenda_line_on(screen(open()))
     expect line == "Active: Buses Topic 19:49 left Turn 1:19 left"
   })
 }
@@ -593,11 +595,6 @@ test "A answers a question from before a quit, and the answer is saved as any tu
   })
 }
 
-// A terminal sends Alt with a key as Esc and that key.
-fn alt(key: Str) -> Text { "\x1b{key}" }
-
-const backspace = "\x7f"
-
 // Ann has the floor, and "the fare" has been typed as the note of a reply from Bo.
 fn meeting_with_a_note_half_typed() -> HostProcess {
   process = open_forum()
@@ -623,7 +620,7 @@ test "Alt with a key doesn't close the box, and turn the rest of a note into com
 test "Esc alone closes it, and adds no hand" with scenarios {
   on_machine(() => {
     process = meeting_with_a_note_half_typed()
-    process.type_text("\x1b")
+    process.type_text(escape)
     _ = tasks.sleep(1s)
     expect not screen(process).contains("New reply") and saved_meeting().requests.size == 1
   })
@@ -666,13 +663,13 @@ const places_to_type: List<(Text, Text)> = [
   ("r4\t", "New reply"),
   ("c", "New clarification"),
   ("e", "╭ Note"),
-  ("\x1b[He\x15", "╭ Title"),
+  ("{home}e\x15", "╭ Title"),
   ("\te\x15", "╭ Name"),
   ("l", "Most times"),
   ("L", "╭ Turn length"),
   ("b", "Allowance for"),
   ("?", "╭ Keys"),
-  ("\x1b[B\x1b[B\r", "Call Di anyway?"),
+  ("{down}{down}\r", "Call Di anyway?"),
   ("A", "Call Ann anyway?"),
   ("n", "Go on to Parks anyway?"),
 ]
@@ -690,7 +687,7 @@ test "wherever I am, Alt with any key leaves the screen and the meeting as they 
     var watcher = Watcher {}
     (screen_before, saved_before) = (watcher.look_at(process), saved_meeting())
 
-    ascii = List.filled_by(128, byte => "{Char(u8(byte))}").filter(key => key != "\x1b")
+    ascii = List.filled_by(128, byte => "{Char(u8(byte))}").filter(key => key != escape)
     for key in ascii + ["é", "陳"] {
       process.type_text(alt(key))
       _ = tasks.sleep(100ms)

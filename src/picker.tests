@@ -1,6 +1,7 @@
 import random
 import ./roster { add_people }
 import ./testing/desk { Desk }
+import ./testing/reading { single_spaced }
 import ./testing/samples { ann, bo, forum }
 
 test "a number picks one person, in either width of digit" {
@@ -67,7 +68,7 @@ fn draw_text(edit rng: random.Rng, longest: Int) -> Text {
   text
 }
 
-fn as_read(text: Str) -> Text { text.lower_ascii().words().list().join(" ") }
+fn as_read(text: Str) -> Text { single_spaced(text.lower_ascii()) }
 
 fn letters(chars: [Char]) -> List<Char> { chars.filter(char => char is not ' ' | '-') }
 

@@ -1,23 +1,10 @@
 // Running a meeting to a timed agenda, from the keyboard.
-import ./agenda { add_topics }
 import ./meeting { Meeting }
 import ./proposal { propose }
 import ./record
-import ./roster { add_people }
-import ./testing/desk { Desk, down, escape, up }
-
-const home = "\x1b[H"
-const end = "\x1b[F"
-
-fn desk_with(agenda: Str) -> Desk {
-  var meeting = Meeting.new()
-  add_people(edit meeting, "Ann\nBo\nCy\nDi")
-  add_topics(edit meeting, agenda) catch _ { panic("it's a good agenda") }
-  Desk.new(meeting)
-}
-
-// Returns the line under the top panels, with single spaces in it.
-fn Desk.agenda_line(edit self) -> Text { @press("").lines()[5].words().list().join(" ") }
+import ./testing/desk { Desk, desk_with }
+import ./testing/keys { down, end, escape, home, up }
+import ./testing/reading { single_spaced }
 
 fn Desk.proposed(self) -> Text? {
   propose(@app.meeting).map(id => "{@app.meeting.name_on(id)}")
@@ -101,13 +88,13 @@ test "calling a hand in another topic passes over only the active topic's hands"
 }
 
 test "a hand in another topic waits uncounted until n brings it on, and the speaker carries on" {
-  var desk = desk_with("Buses\nParks")
+  var desk = desk_with()
   expect desk.press("l1\r{down}p1\r{up}p2\rp3\r ").contains("Gave Bo the floor.")
   _ = desk.wait(10s)
   expect desk.press(" ").contains("Gave Cy the floor.")
   screen = desk.wait(10s)
   expect desk.proposed() is none and screen.contains("Hands are up in other topics.")
-  expect screen.words().list().join(" ").contains("1 Ann - 0:20 0/1")
+  expect single_spaced(screen).contains("1 Ann - 0:20 0/1")
 
   _ = desk.press("n")
   expect desk.highlighted() == "[active] Parks 0:00" and desk.proposed() == "Ann"
@@ -150,7 +137,7 @@ test "the active topic and the allowances follow merges, undo, parking and moves
 test "at 80 by 24 every key's help is in sight, and ? lists the agenda's keys" {
   var desk = Desk.new()
   expect desk.press("").contains("n next topic") and desk.press("").contains("q quit")
-  screen = desk.press("?").words().list().join(" ")
+  screen = single_spaced(desk.press("?"))
   for text in ["o Make the selected", "n Make the next", "b L Set the selected", "Esc closes"] {
     expect screen.contains(text)
   }
@@ -223,7 +210,7 @@ test "running out of time stops nothing, and shows in red" {
 
 // Ann has spoken on Buses and has another hand up, behind Cy's and Bo's. Di's is parked.
 fn desk_with_first_timers() -> Desk {
-  var desk = desk_with("Buses\nParks")
+  var desk = desk_with()
   _ = desk.press("p1\rp3\rp2\rp4\r{down.repeat(4)}k{home}{down}\r")
   _ = desk.wait(5s)
   _ = desk.press("p1\rs")
@@ -240,7 +227,7 @@ test "leaving first-timers behind takes a warning, and they lose nothing by it" 
   _ = desk.press("y")
   expect desk.agenda_line() == "Active: Parks" and desk.highlighted() == "[active] Parks 0:00"
   _ = desk.wait(30s)
-  screen = desk.press("{home}o").words().list().join(" ")
+  screen = single_spaced(desk.press("{home}o"))
   expect desk.proposed() == "Cy" and screen.contains("[parked] Di parked 0:35")
   expect screen.contains("3 Cy - 0:35 0/3") and screen.contains("2 Bo - 0:35 0/3")
 }
@@ -248,11 +235,7 @@ test "leaving first-timers behind takes a warning, and they lose nothing by it" 
 test "nothing but y says yes to that warning" {
   var warned = desk_with_first_timers()
   _ = warned.press("n")
-  for byte in 0..128 {
-    var desk = copy warned
-    _ = desk.press("{Char(u8(byte))}")
-    expect (desk.app.meeting != warned.app.meeting) == (byte == 'y')
-  }
+  warned.expect_only_y_to_say_yes()
 
   _ = warned.press(escape)
   expect warned.agenda_line() == "Active: Buses" and warned.highlighted() == "• Ann spoke 0:05"
@@ -264,14 +247,14 @@ test "leaving no topic active takes no warning" {
 }
 
 test "the warning stays open when its only name, the speaker's, drops out" {
-  var desk = desk_with("Buses\nParks")
+  var desk = desk_with()
   expect desk.press("p1\rp1\r n").contains("│ Ann. ")
   expect desk.wait(1s).contains("Nobody is waiting for a first word now.")
   expect desk.press("y").contains("Active: Parks")
 }
 
 test "the warning has room to name thirty first-timers" {
-  var desk = desk_with("Buses\nParks")
+  var desk = desk_with()
   names = List.filled_by(30, number => "Participant{number + 10}")
   for name in names { _ = desk.press("p{name}\r") }
   screen = desk.press("n")

@@ -1,4 +1,6 @@
-import ./testing/desk { Desk, down, escape, up }
+import ./testing/desk { Desk }
+import ./testing/keys { down, end, escape, up }
+import ./testing/reading { single_spaced }
 import ./testing/samples { ann, bo, buses, cy, forum }
 
 fn screen_after(keys: Str) -> Text {
@@ -119,18 +121,7 @@ test "Space, n and Enter leave the warning open, and y gives the floor" {
   expect desk.app.meeting.people.map(person => person.passes) == [1, 1, 0, 0]
 }
 
-test "nothing but y says yes to the warning" {
-  warned = desk_at_warning()
-  for byte in 0..128 {
-    var desk = copy warned
-    _ = desk.press("{Char(u8(byte))}")
-    expect (desk.app.meeting != warned.app.meeting) == (byte == 'y')
-  }
-
-  for event in warned.session.active_events() {
-    expect (meeting_after(warned, event) != warned.app.meeting) == (event is :key(:char('y'), _))
-  }
-}
+test "nothing but y says yes to the warning" { desk_at_warning().expect_only_y_to_say_yes() }
 
 test "the warning names both of the people who would be wronged" {
   var desk = desk_at_warning()
@@ -147,7 +138,7 @@ test "the warning has room to name everyone in a line of thirty" {
 
   // A name is followed by a comma or a period only in the warning.
   var desk = Desk.new(meeting)
-  screen = desk.press("pAnn\r\x1b[F{up}\r")
+  screen = desk.press("pAnn\r{end}{up}\r")
   expect names.all(name => screen.contains("{name},") or screen.contains("{name}."))
 }
 
@@ -344,12 +335,6 @@ test "x doesn't lower Ann's hand while Cy is highlighted among the people" {
   expect desk.press("\tx").contains("Lowered Ann's hand.")
 }
 
-fn meeting_after(take desk: Desk, event: tui.Event) -> Meeting {
-  desk.session.send_event(event)
-  _ = desk.press("")
-  desk.app.meeting
-}
-
 test "while a person is highlighted, no key's effect depends on the row left behind in the outline" {
   var desk = Desk.new()
   _ = desk.press("p1\rp2\rp3\r{down}{each("", "m", "g")}")
@@ -359,13 +344,13 @@ test "while a person is highlighted, no key's effect depends on the row left beh
   expect desk.session.focused_name() == "people" and desk.app.selected != other.app.selected
 
   for event in desk.session.active_events() {
-    expect meeting_after(desk, event) == meeting_after(other, event)
+    expect desk.meeting_after(event) == other.meeting_after(event)
   }
 }
 
 test "a count of ten is shown with its limit" {
   var desk = Desk.new()
-  expect desk.press("l12\r{down}p1\r{"p2\r\x1b[F\r".repeat(10)}").contains("10/12")
+  expect desk.press("l12\r{down}p1\r{"p2\r{end}\r".repeat(10)}").contains("10/12")
 }
 
 test "a person's numbers are shown whole, beside their name" {
@@ -381,7 +366,7 @@ test "a person's numbers are shown whole, beside their name" {
   meeting.advance(seconds)
 
   var desk = Desk.new(meeting)
-  expect desk.press("").words().list().join(" ").contains("1 Ann {time} {time} {passes}/{limit}")
+  expect single_spaced(desk.press("")).contains("1 Ann {time} {time} {passes}/{limit}")
 }
 
 test "the people's names can be read on a screen 60 columns wide" {

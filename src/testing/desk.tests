@@ -1,23 +1,29 @@
 // The facilitator's screen and keyboard. A Session runs the view with no terminal.
 import extra/term_ui as ui
 import extra/tui
+import ../agenda { add_topics }
 import ../app { App }
 import ../meeting { Meeting }
+import ../roster { add_people }
 import ../view
+import ./reading { agenda_line_on, single_spaced }
 import ./samples { forum }
-
-pub const up = "\x1b[A"
-pub const down = "\x1b[B"
-
-// This has to come last in a press, since with a key right behind it, it means Alt.
-pub const escape = "\x1b"
 
 pub data Desk { app: App, session: ui.Session }
 
+// The sample forum has no active topic.
 pub fn Desk.new(take meeting: Meeting = forum()) -> Desk {
   var desk = Desk { app: App.new(meeting), session: ui.Session.new((80, 24)) }
   _ = desk.press("")
   desk
+}
+
+// Starts a meeting as `--agenda` and `--people` do, so its first topic is active.
+pub fn desk_with(agenda: Str = "Buses\nParks", roster: Str = "Ann\nBo\nCy\nDi") -> Desk {
+  var meeting = Meeting.new()
+  add_people(edit meeting, roster)
+  add_topics(edit meeting, agenda)
+  Desk.new(meeting)
 }
 
 // Types the keys, and returns the text on the screen.
@@ -27,7 +33,9 @@ pub fn Desk.press(edit self, keys: Str) -> Text {
 }
 
 // Returns the highlighted row of the list that has the focus, with single spaces in it.
-pub fn Desk.highlighted(edit self) -> Text { ui.highlighted_text(@draw()).words().list().join(" ") }
+pub fn Desk.highlighted(edit self) -> Text { single_spaced(ui.highlighted_text(@draw())) }
+
+pub fn Desk.agenda_line(edit self) -> Text { agenda_line_on(@press("")) }
 
 // Says whether the screen has this text in that color.
 pub fn Desk.shows_in(edit self, color: tui.Color, text: Str) -> Bool {
@@ -41,4 +49,25 @@ fn Desk.draw(edit self) -> tui.Frame {
 pub fn Desk.wait(edit self, time: Duration) -> Text {
   @session.advance(time)
   @press("")
+}
+
+// Returns the meeting that the event would lead to, and leaves this desk as it is.
+pub fn Desk.meeting_after(self, event: tui.Event) -> Meeting {
+  var desk = copy self
+  desk.session.send_event(event)
+  _ = desk.press("")
+  desk.app.meeting
+}
+
+// A warning is open. This tries every ASCII key on it, and every key or click that it listens for.
+pub fn Desk.expect_only_y_to_say_yes(self) {
+  for byte in 0..128 {
+    var desk = copy self
+    _ = desk.press("{Char(u8(byte))}")
+    expect (desk.app.meeting != @app.meeting) == (byte == 'y')
+  }
+
+  for event in @session.active_events() {
+    expect (@meeting_after(event) != @app.meeting) == (event is :key(:char('y'), _))
+  }
 }
