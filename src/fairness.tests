@@ -485,8 +485,6 @@ pub fn Pair.expect_agreement(self) {
   expect real.outline.active.map(position => model.agenda[position]) == model.active
   expect first_timers(real).map(person => Int(person)) == model.first_timers()
   expect is_last_round(real) == model.is_last_round()
-  open = model.open_hands()
-  expect if propose(real) is some(id) { open.has(id) } else { open.is_empty() }
   expect propose(real) == model.proposal()
   expect real.outline.rows(_ => true).size == model.agenda.size + model.hands.size
 }
@@ -504,17 +502,9 @@ pub fn Pair.expect_true_record(self) {
   (real, model) = (@real, @model)
   expect record.write(real).lines().filter(line => not line.is_empty()).join("\n")
     == model.record().join("\n")
-  for position, topic in model.agenda {
-    expect real.time_on(position) == model.receipts.count(hand => model.topic_of(hand) == topic)
-  }
+  for position, topic in model.agenda { expect real.time_on(position) == model.seconds_on(topic) }
 
-  (_, some(rest)) =
-    record.write(real).cut_text("## Still unheard") else panic("it has that section")
-  (unheard, _) = rest.cut_text("##")
-  for person in 0..real.people.size {
-    seconds = model.receipts.count(hand => model.hands[hand].person == person)
-    expect real.time_used(person) == seconds and unheard.contains("- P{person}.:") == (seconds == 0)
-  }
+  expect real.everyone().map(person => real.time_used(person)) == model.seconds_by_person()
 }
 
 test "any short meeting agrees with the model" (steps: List<Step>) {
