@@ -1,14 +1,7 @@
-// Runs whole meetings beside a plain model, which is written from the rules and shares no code with
-// the program. It keeps a queue of people, and a receipt for each second.
-import json
-import random
-import ./answer { find_or_raise_answer, latest_question }
-import ./last_round { first_timers, is_last_round }
-import ./meeting { Kind, Meeting }
-import ./outline { Item }
-import ./proposal { propose, wronged_by }
-import ./record
-import ./words { Length }
+// A plain model of a meeting, which is written from the rules. It keeps a queue of people, and a
+// receipt for each second. It shares no logic with the program, so that one slip can't change both.
+import ../meeting { Kind }
+import ../outline { Item }
 
 // `parent` is -1 for a hand that's directly under its topic. Only such a hand's `topic` counts.
 pub data Hand {
@@ -45,7 +38,7 @@ pub data Model {
 }
 
 // Lists the hand, what it answers, what that answers, and so on.
-fn Model.chain(self, hand: Int) -> List<Int> {
+pub fn Model.chain(self, hand: Int) -> List<Int> {
   var chain: List<Int> = [hand]
   if @hands[hand].parent >= 0 { chain += @chain(@hands[hand].parent) }
   chain
@@ -63,12 +56,12 @@ pub fn Model.is_open(self, hand: Int) -> Bool {
   @hands[hand].is_up and not @is_set_aside(hand) and (@active is none or @active == @topic_of(hand))
 }
 
-fn Model.open_hands(self) -> List<Int> {
+pub fn Model.open_hands(self) -> List<Int> {
   List.filled_by(@hands.size, hand => hand).filter(hand => @is_open(hand))
 }
 
 // Everyone with a hand up is in the queue, apart from the speaker.
-fn Model.update_queue(edit self) {
+pub fn Model.update_queue(edit self) {
   speaker = if @floor is some(hand) { @hands[hand].person } else { -1 }
   wanting = @hands.filter(hand => hand.is_up and hand.person != speaker).map(hand => hand.person)
   @queue.retain(waiter => wanting.has(waiter.person))
@@ -77,13 +70,13 @@ fn Model.update_queue(edit self) {
   }
 }
 
-fn Model.end_turn(edit self) {
+pub fn Model.end_turn(edit self) {
   @floor = none
   @update_queue()
 }
 
 // Returns the highest count of anyone whom this call overtook.
-fn Model.call(edit self, hand: Int) -> Int {
+pub fn Model.call(edit self, hand: Int) -> Int {
   @end_turn()
   available = @open_hands().map(open => @hands[open].person)
   speaker = @hands[hand].person
@@ -203,7 +196,7 @@ pub fn Model.proposal(self) -> Int? {
 }
 
 // It goes down the line, and a later hand has to do better than the best so far.
-fn Model.best_of(self, hands: [Int]) -> Int? {
+pub fn Model.best_of(self, hands: [Int]) -> Int? {
   (used, due) = (@seconds_by_person(), @due())
   var best: Int? = none, best_score = 0
   for hand in hands.sorted_by(open => @position(@hands[open].person)) {
@@ -215,14 +208,14 @@ fn Model.best_of(self, hands: [Int]) -> Int? {
   best
 }
 
-fn Model.tick(edit self) {
+pub fn Model.tick(edit self) {
   @clock += 1
   for edit hand in @hands { hand.waited += 1 }
   for edit waiter in @queue { waiter.waited += 1 }
   if @floor is some(hand) and not @is_paused { @receipts.push(hand) }
 }
 
-fn Model.attach(edit self, hand: Int, under: Item) {
+pub fn Model.attach(edit self, hand: Int, under: Item) {
   match under {
     :topic(position) => @hands[hand] = Hand { ..@hands[hand], parent: -1, topic: @agenda[position] }
     :request(parent) => @hands[hand].parent = parent
@@ -285,7 +278,7 @@ pub fn Model.hands_on(self, topic: Int) -> List<Int> {
 fn Model.label(self, hand: Int) -> Text { "P{@hands[hand].person}. ({@hands[hand].kind.name})" }
 
 // Returns the record's lines, apart from the blank ones.
-fn Model.record(self) -> List<Text> {
+pub fn Model.record(self) -> List<Text> {
   var covered = List<Text>(), missed = List<Text>(), still_up = List<Text>()
   spoken = List.filled_by(@hands.size, hand => @receipts.count(receipt => receipt == hand))
   for topic in @agenda {
@@ -351,231 +344,4 @@ fn section(title: Str, take entries: List<Text>) -> List<Text> {
   if entries.is_empty() { entries.push("None.") }
   entries.insert(0, "## {title}")
   entries
-}
-
-// Each number picks a person, a row or an amount. A length of 0 stands for none.
-pub type Step =
-  | raise(u8, Kind, u8)
-  | lower(u8)
-  | follow_proposal
-  | overrule(u8)
-  | answer
-  | end_turn
-  | hold(Bool)
-  | wait(u8)
-  | park(u8, Bool)
-  | move(u8, u8)
-  | merge(u8, u8)
-  | agree(u8)
-  | activate(u8?)
-  | turn_length(u8)
-  | allow(topic: u8, seconds: u8)
-  | restart
-
-pub data Pair { real: Meeting, model: Model }
-
-pub fn Pair.new(people: Int) -> Pair {
-  var real = Meeting.new()
-  for number in 0..people { _ = real.add_person("P{number}.") }
-  for title in ["A", "B", "C"] { _ = real.add_topic(title) }
-  Pair { real, model: Model { people } }
-}
-
-fn Pair.row(self, pick: u8) -> Item {
-  topics = @model.agenda.size
-  at = Int(pick) % (topics + @model.hands.size)
-  if at < topics { :topic(at) } else { :request(at - topics) }
-}
-
-fn Pair.hand_up(self, pick: u8) -> Int? {
-  up = List.filled_by(@model.hands.size, hand => hand).filter(hand => @model.hands[hand].is_up)
-  if up.is_empty() { none } else { up[Int(pick) % up.size] }
-}
-
-fn Pair.rearranges(edit self, how: outline.Rearrangement, item: Item, target: Item) -> Bool {
-  _ = @real.rearrange(how, item, target) catch _ { return false }
-  true
-}
-
-pub fn Pair.apply(edit self, step: Step) {
-  match step {
-    :raise(who, kind, pick) => {
-      (person, under) = (Int(who) % @real.people.size, @row(pick))
-      @model.hands.push(Hand { person, kind, parent: -1, topic: 0 })
-      @model.attach(@real.raise_hand(person, kind, under), under)
-    }
-    :lower(pick) => if @hand_up(pick) is some(hand) {
-      @real.lower_hand(hand)
-      @model.hands[hand].is_up = false
-    }
-    :follow_proposal => if propose(@real) is some(hand) {
-      @real.give_floor(hand)
-      expect @model.call(hand) <= @real.pass_limit
-    }
-    :overrule(pick) => if @hand_up(pick) is some(hand) {
-      @real.give_floor(hand)
-      _ = @model.call(hand)
-    }
-    :answer => if @model.answer() is some(hand) {
-      @real.give_floor(find_or_raise_answer(edit @real, latest_question(@real)))
-      expect @real.speaking() == hand
-      _ = @model.call(hand)
-    } else {
-      expect latest_question(@real) fails _
-    }
-    :end_turn => {
-      @real.end_turn()
-      @model.end_turn()
-    }
-    :hold(is_paused) => {
-      if is_paused { @real.pause() } else { @real.resume() }
-      @model.is_paused = is_paused
-    }
-    :wait(seconds) => {
-      @real.advance(seconds)
-      for _ in 0..seconds { @model.tick() }
-    }
-    :park(pick, is_parked) => {
-      @real.set_parked(@row(pick), is_parked)
-      match @row(pick) {
-        :request(hand) => @model.hands[hand].is_parked = is_parked
-        :topic(at) if is_parked => _ = @model.parked_topics.add(@model.agenda[at])
-        :topic(at) => _ = @model.parked_topics.swap_remove(@model.agenda[at])
-      }
-    }
-    :move(a, b) => expect @rearranges(:move, @row(a), @row(b)) == @model.move(@row(a), @row(b))
-    :merge(a, b) => expect @rearranges(:merge, @row(a), @row(b)) == @model.merge(@row(a), @row(b))
-    :agree(limit) => {
-      @real.set_pass_limit(limit % 4)
-      @model.limit = limit % 4
-    }
-    :activate(pick) => {
-      position = pick.map(number => Size(Int(number) % @model.agenda.size))
-      @real.set_active(position)
-      @model.active = position.map(at => @model.agenda[at])
-    }
-    :turn_length(seconds) => {
-      @real.set_turn_length(Length.of(seconds))
-      @model.turn = if seconds > 0 { Int(seconds) } else { none }
-    }
-    :allow(pick, seconds) => {
-      position = Int(pick) % @model.agenda.size
-      @real.set_allowance(position, Length.of(seconds))
-      @model.allowances[@model.agenda[position]] = seconds
-    }
-    :restart => @real = json.decode_saved<Meeting>(json.encode(@real))
-  }
-
-  @model.update_queue()
-}
-
-pub fn Pair.expect_agreement(self) {
-  (real, model) = (@real, @model)
-  for id, hand in model.hands {
-    expect real.is_open(id) == model.is_open(id) and real.hand_wait(id) == hand.waited
-    expect real.outline.places[id].depth == model.chain(id).size - 1
-    expect (real.outline.places[id].parent else -1) == hand.parent
-  }
-
-  for waiter in model.queue {
-    expect real.wait_of(waiter.person) == waiter.waited
-    expect real.people[waiter.person].passes == waiter.overtaken
-  }
-
-  expect real.outline.active.map(position => model.agenda[position]) == model.active
-  expect first_timers(real).map(person => Int(person)) == model.first_timers()
-  expect is_last_round(real) == model.is_last_round()
-  expect propose(real) == model.proposal()
-  expect real.outline.rows(_ => true).size == model.agenda.size + model.hands.size
-}
-
-fn Pair.expect_true_warnings(self) {
-  due = @model.due()
-  for id, hand in @model.hands {
-    if hand.is_up {
-      expect wronged_by(@real, id).map(person => Int(person)) == @model.wronged(id, due)
-    }
-  }
-}
-
-pub fn Pair.expect_true_record(self) {
-  (real, model) = (@real, @model)
-  expect record.write(real).lines().filter(line => not line.is_empty()).join("\n")
-    == model.record().join("\n")
-  for position, topic in model.agenda { expect real.time_on(position) == model.seconds_on(topic) }
-
-  expect real.everyone().map(person => real.time_used(person)) == model.seconds_by_person()
-}
-
-test "any short meeting agrees with the model" (steps: List<Step>) {
-  var pair = Pair.new(people: 4)
-  for step in steps {
-    pair.apply(step)
-    pair.expect_agreement()
-    pair.expect_true_warnings()
-  }
-
-  pair.expect_true_record()
-}
-
-// Generated steps seldom build a long line, so this draws them in a real meeting's proportions.
-test "a long forum of thirty agrees with the model" {
-  set_time_limit(120s)
-  var rng = random.new(each(1, 2, 3)), pair = Pair.new(people: 30)
-  pair.apply(:agree(each(1, 3)))
-  for _ in 0..500 {
-    (a, b) = (u8(rng.below(256)), u8(rng.below(256)))
-    pair.apply(match rng.below(100) {
-      0..=34 => :raise(a, Kind.all[rng.below(3)], b)
-      35..=59 => :follow_proposal
-      60..=79 => :wait(a)
-      80..=87 => :park(a, b < 64)
-      88..=91 => :move(a, b)
-      92..=94 => :merge(a, b)
-      95..=96 => :lower(a)
-      97 => :end_turn
-      else => :restart
-    })
-
-    pair.expect_agreement()
-
-    // Nobody overrules the program here, so nobody's count ever goes past the limit.
-    expect pair.model.queue.all(waiter => waiter.overtaken <= pair.real.pass_limit)
-  }
-
-  pair.expect_true_warnings()
-  pair.expect_true_record()
-}
-
-test "a long forum with a timed agenda agrees with the model, through many last rounds" {
-  set_time_limit(120s)
-  var rng = random.new(each(1, 2, 3)), pair = Pair.new(people: 12), overruled = 0
-  pair.apply(:agree(each(1, 3)))
-  pair.apply(:activate(0))
-  for _ in 0..400 {
-    (a, b) = (u8(rng.below(256)), u8(rng.below(256)))
-    pair.apply(match rng.below(100) {
-      0..=34 => :raise(a, Kind.all[rng.below(3)], b)
-      35..=51 => :follow_proposal
-      52..=69 => :wait(a % 32)
-      70..=76 => :activate(if b < 224 { a } else { none })
-      77..=82 => :allow(a, b)
-      83..=85 => :turn_length(b % 64)
-      86..=90 => :park(a, b < 32)
-      91..=94 => :move(a, b)
-      95 => :merge(a, b)
-      96..=97 => :lower(a)
-      98 => :end_turn
-      else => :restart
-    })
-
-    pair.expect_agreement()
-    expect pair.model.queue.all(waiter => waiter.overtaken <= pair.real.pass_limit)
-    if pair.model.proposal() != pair.model.best_of(pair.model.open_hands()) { overruled += 1 }
-  }
-
-  // The last round has to have made a difference, or this would test little.
-  expect overruled > 0
-  pair.expect_true_warnings()
-  pair.expect_true_record()
 }

@@ -1,11 +1,12 @@
 // Works whole meetings from the keyboard. After each key, the meeting and the numbers on the screen
-// have to be those of the plain model in fairness.tests.
+// have to be those of the plain model.
 import random
-import ./fairness { Model, Pair, Step, time }
 import ./meeting { Kind }
 import ./outline { Item, Rearrangement }
 import ./testing/desk { Desk }
 import ./testing/keys { down, escape, home }
+import ./testing/model { Model, time }
+import ./testing/pair { Pair, Step }
 import ./testing/reading { agenda_line_on, single_spaced }
 
 const people = 6
