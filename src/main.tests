@@ -1,55 +1,14 @@
 // These tests run the real main on a simulated machine, where waiting takes no time.
 import json
 import tasks
-import extra/tui
 import server/scenarios {
-  HostProcess, becomes_true, consistently, main_host, power_loss, read_file, remove_file,
-  run_command, set_disk_fault, start_command, write_file,
+  becomes_true, power_loss, read_file, run_command, set_disk_fault, write_file,
 }
-import ./testing/keys { alt, backspace, down, escape, home }
-import ./testing/reading { agenda_line_on, single_spaced }
-import ./testing/samples { ann, bo }
-
-fn on_machine(scene: fn()) { scenarios.run(main, autostart: false, scene) }
-
-fn screen(process: HostProcess) -> Text {
-  var pane = tui.Pane.new(80, 24, 0)
-  _ = pane.push(process.terminal_output().bytes)
-  pane.frame(0).text()
+import ./testing/machine {
+  files_in, meeting_under_way, on_machine, open, open_forum, press, saved_meeting, saved_record,
+  screen,
 }
-
-// Types the keys, and expects the screen to show the text a moment later.
-fn press(process: HostProcess, keys: Str, expected: Str) {
-  process.type_text(keys)
-  _ = tasks.sleep(100ms)
-  expect screen(process).contains(expected)
-}
-
-fn open(arguments: Str = "forum") -> HostProcess {
-  process = start_command(arguments, has_terminal: true)
-  press(process, "", "Outline")
-  process
-}
-
-fn open_forum() -> HostProcess {
-  write_file("people.txt", "Ann\nBo\nCy\nDi\n")
-  write_file("agenda.txt", "Buses\nParks\n")
-  open("forum --people people.txt --agenda agenda.txt")
-}
-
-// Starts a meeting in which Ann has spoken for a little over ten seconds, and Bo is waiting.
-fn meeting_under_way() -> HostProcess {
-  process = open()
-  press(process, "tBuses\rpAnn\rpBo\r ", "Gave Ann the floor.")
-  _ = tasks.sleep(10300ms)
-  process
-}
-
-fn saved_meeting() -> Meeting {
-  json.decode_saved<Meeting>(read_file("forum/meeting.json") else "")
-}
-
-fn saved_record() -> Text { read_file("forum/record.md") else panic("there's no record") }
+import ./testing/reading { agenda_line_on }
 
 test "however the program is told to stop, it saves the last key" with scenarios {
   on_machine(() => {
@@ -118,207 +77,6 @@ test "whenever the power fails, no more than about a second is lost" with scenar
     _ = tasks.sleep(1s)
     power_loss()
     expect saved_meeting().people.size == 3 and saved_record().contains("- Cy: waited")
-  })
-}
-
-test "a second copy can't open the same meeting" with scenarios {
-  on_machine(() => {
-    first = meeting_under_way()
-    second = start_command("forum", has_terminal: true)
-    expect second.wait_for_exit(5s) == 1 and second.terminal_output().contains("already open")
-    press(first, " ", "Gave Bo the floor.")
-  })
-}
-
-test "a meeting that's still open doesn't replace a new one that took its folder's name"
-    with scenarios {
-  on_machine(() => {
-    _morning = meeting_under_way()
-    main_host().run_function(() => io.rename("forum", "morning"))
-    afternoon = open()
-    afternoon.type_text("tParks\rq")
-    expect afternoon.wait_for_exit(5s) == 0
-
-    _ = tasks.sleep(3s)
-    expect saved_record().contains("- Parks\n")
-    expect saved_meeting().outline.topics[0].title == "Parks"
-  })
-}
-
-type Departure = renamed | removed
-type Arrival = just_opened | finished_meeting | only_a_record | damaged_meeting
-
-// This leaves the folder's files in elsewhere/, as they are just now.
-fn take_folder_away(how: Departure) {
-  main_host().run_function(() => match how {
-    :renamed => io.rename("forum", "elsewhere")
-    :removed => {
-      io.make_folders("elsewhere")
-      for name in io.list_names("forum") { io.copy_file("forum/{name}", "elsewhere/{name}") }
-      io.remove_tree("forum")
-    }
-  })
-}
-
-fn files_in(folder: Str) -> List<Text?> {
-  ["meeting.json", "record.md"].map(name => read_file("{folder}/{name}"))
-}
-
-test "whatever takes the folder's name is left alone, and the facilitator is told" with scenarios {
-  on_machine(() => {
-    first = meeting_under_way()
-    arrival = each(Arrival.all)
-    second = open("other")
-    press(second, "tParks\r", "Added the topic")
-
-    // A copy that's stopped before its first save has nothing but its lock to protect it.
-    if arrival is :just_opened { second.signal(:stop) } else { second.type_text("q") }
-    _ = tasks.sleep(1s)
-    if arrival is :only_a_record { remove_file("other/meeting.json") }
-    if arrival is :damaged_meeting { write_file("other/meeting.json", "shopping list") }
-
-    theirs = files_in("other")
-    take_folder_away(each(Departure.all))
-    main_host().run_function(() => io.rename("other", "forum"))
-    _ = tasks.sleep(3s)
-    expect files_in("forum") == theirs and screen(first).contains("Not saved")
-
-    first.type_text("q")
-    expect first.wait_for_exit(5s) == 1 and first.terminal_output().contains("- Bo: waited")
-    expect files_in("forum") == theirs
-  })
-}
-
-test "so is a folder that takes the name in the middle of a slow save" with scenarios {
-  on_machine(() => {
-    _first = meeting_under_way()
-    write_file("other/record.md", "Last year")
-    set_disk_fault(:slow(1s))
-    _ = tasks.sleep(1s * each(1..=8))
-    main_host().run_function(() => {
-      io.rename("forum", "elsewhere", durable: false)
-      io.rename("other", "forum", durable: false)
-    })
-
-    _ = tasks.sleep(15s)
-    expect files_in("forum") == [none, "Last year"]
-  })
-}
-
-// A copy stands for a drive that's been pulled out and put back.
-test "once its folder is back, or an empty one is there, the meeting is saved and locked again"
-    with scenarios {
-  on_machine(() => {
-    process = meeting_under_way()
-    take_folder_away(each(Departure.all))
-    press(process, "pCy\r", "Added Cy's point.")
-    expect becomes_true(2s, () => screen(process).contains("Not saved"))
-
-    is_empty = each(false, true)
-    main_host().run_function(() => {
-      if is_empty { io.make_folders("forum") } else { io.rename("elsewhere", "forum") }
-    })
-
-    expect becomes_true(2s, () => not screen(process).contains("Not saved"))
-    expect saved_meeting().people.size == 3 and saved_record().contains("- Cy: waited")
-    expect run_command("forum").stderr.contains("already open")
-  })
-}
-
-test "a resumed meeting knows a copy of its folder, even before its first save" with scenarios {
-  on_machine(() => {
-    process = meeting_under_way()
-    process.type_text("q")
-    expect process.wait_for_exit(5s) == 0
-
-    resumed = open()
-    take_folder_away(:removed)
-    main_host().run_function(() => io.rename("elsewhere", "forum"))
-    resumed.type_text("pCy\rq")
-    expect resumed.wait_for_exit(5s) == 0 and saved_meeting().people.size == 3
-  })
-}
-
-// Ann has the floor, and Bo is waiting. From the third second on, each save fails at its step in
-// the list. The folder then goes, and Ann speaks until she's had six seconds.
-fn meeting_whose_drive_drops_out(failing_steps: [Int]) -> HostProcess {
-  process = open_forum()
-  press(process, "p1\rp2\r ", "Gave Ann the floor.")
-  _ = tasks.sleep(2300ms)
-  for step in failing_steps {
-    main_host().edit_disk(disk => disk.failing_changes = [step])
-    _ = tasks.sleep(1s)
-    expect main_host().edit_disk(disk => disk.failing_changes.is_empty())
-  }
-
-  take_folder_away(:removed)
-  _ = tasks.sleep(4s - 1s * failing_steps.size)
-  expect screen(process).contains("Not saved")
-  process
-}
-
-// Each file takes six changes. The last is the folder's sync, just after the file is put in place.
-const steps_in_a_save = 12
-const step_after_the_rename = 5
-
-// The drive comes back, Bo speaks for 20 seconds, and the meeting is closed and opened again.
-fn expect_saving_to_start_again(failing_steps: [Int]) {
-  process = meeting_whose_drive_drops_out(failing_steps)
-  main_host().run_function(() => io.rename("elsewhere", "forum"))
-  press(process, " ", "Gave Bo the floor.")
-  _ = tasks.sleep(20s)
-  expect not screen(process).contains("Not saved")
-  process.type_text("q")
-  expect process.wait_for_exit(5s) == 0
-
-  people = single_spaced(screen(open()))
-  expect people.contains("1 Ann 0:06") and people.contains("2 Bo 0:20")
-}
-
-test "saving starts again after a drive drops out, whichever step of a save failed" with scenarios {
-  on_machine(() => expect_saving_to_start_again([each(0..steps_in_a_save)]))
-}
-
-test "it does so too if the next save also failed, at any step" with scenarios {
-  set_time_limit(120s)
-  on_machine(() => {
-    expect_saving_to_start_again([each(0..steps_in_a_save), each(0..steps_in_a_save)])
-  })
-}
-
-test "an empty folder that takes the name in the middle of a slow save never has only a record"
-    with scenarios {
-  on_machine(() => {
-    _process = meeting_under_way()
-    set_disk_fault(:slow(1s))
-    _ = tasks.sleep(1s * each(1..=8))
-    main_host().run_function(() => {
-      io.rename("forum", "elsewhere", durable: false)
-      io.make_folders("forum", durable: false)
-    })
-
-    // If its drive dropped out just then, it would be refused when it came back.
-    expect consistently(15s, () => files_in("forum") is not [none, some(_)])
-    expect files_in("forum") is [some(_), some(_)]
-  })
-}
-
-test "another meeting that comes back in its place is left alone" with scenarios {
-  on_machine(() => {
-    write_file("eve.txt", "Eve\n")
-    other = open("other --people eve.txt")
-    other.type_text("q")
-    expect other.wait_for_exit(5s) == 0
-    eves = files_in("other")
-
-    process = meeting_whose_drive_drops_out([step_after_the_rename])
-    main_host().run_function(() => io.rename("other", "forum"))
-    press(process, " ", "Gave Bo the floor.")
-    _ = tasks.sleep(20s)
-    expect screen(process).contains("Not saved: a different meeting is in that folder now")
-    process.type_text("q")
-    expect process.wait_for_exit(5s) == 1 and process.terminal_output().contains("- Bo: 0:20")
-    expect files_in("forum") == eves
   })
 }
 
@@ -428,13 +186,6 @@ test "a file that gives two people the same place in line is refused" with scena
       json.encode(saved_meeting()).replace(`"ticket":3`, `"ticket":2`),
     )
     expect run_command("forum").stderr.contains("doesn't hold a valid meeting")
-  })
-}
-
-test "someone else's record.md isn't replaced" with scenarios {
-  on_machine(() => {
-    write_file("forum/record.md", "Last year")
-    expect run_command("forum").stderr.contains("choose another") and saved_record() == "Last year"
   })
 }
 
@@ -592,110 +343,5 @@ test "A answers a question from before a quit, and the answer is saved as any tu
     expect meeting.time_on(0) == 35 and meeting.time_on(1) == 0
     expect saved_record().contains("    - Bo (clarification), 0:05\n      - Ann (reply), 0:10\n")
     press(open(), "", "on hold at 0:10")
-  })
-}
-
-// Ann has the floor, and "the fare" has been typed as the note of a reply from Bo.
-fn meeting_with_a_note_half_typed() -> HostProcess {
-  process = open_forum()
-  press(process, "p1\r r2\tthe fare", "the fare")
-  process
-}
-
-test "Alt with a key doesn't close the box, and turn the rest of a note into commands"
-    with scenarios {
-  on_machine(() => {
-    process = meeting_with_a_note_half_typed()
-    press(process, alt(each(backspace, "b", "d", "f", "q")), "New reply for Ann")
-    press(process, "is\r", "Added Bo's reply.")
-    _ = tasks.sleep(1s)
-
-    meeting = saved_meeting()
-    expect meeting.is_speaking(ann) and meeting.timer is :running
-    expect meeting.is_raised(1) and meeting.outline.places[1].parent == 0
-    expect meeting.requests[1].person == bo and meeting.requests[1].note.contains("is")
-  })
-}
-
-test "Esc alone closes it, and adds no hand" with scenarios {
-  on_machine(() => {
-    process = meeting_with_a_note_half_typed()
-    process.type_text(escape)
-    _ = tasks.sleep(1s)
-    expect not screen(process).contains("New reply") and saved_meeting().requests.size == 1
-  })
-}
-
-test "Alt with a key runs no command, and doesn't say yes to a warning" with scenarios {
-  on_machine(() => {
-    process = open_forum()
-    press(process, "p1\rp2\r ", "Gave Ann the floor.")
-    for key in ["s", "q", "b", " "] { press(process, alt(key), "Gave Ann the floor.") }
-    expect process.exit_code() is none and not screen(process).contains("Allowance")
-
-    press(process, "n", "│ Bo. ")
-    press(process, alt("y"), "Go on to Parks anyway?")
-    press(process, "", "Active: Buses")
-    press(process, "y", "Active: Parks")
-  })
-}
-
-// Watches a screen without playing all of the output again for each look.
-type Watcher { pane: tui.Pane = tui.Pane.new(80, 24, 0), played: Size = 0 }
-
-// The times go on changing, so this leaves out the digits.
-fn Watcher.look_at(edit self, process: HostProcess) -> Text {
-  output = process.terminal_output()
-  _ = @pane.push(output.bytes[@played..])
-  @played = output.size
-  @pane.frame(0).text().split_in(ascii_set("0123456789")).list().join("")
-}
-
-// Ctrl-U empties a field that starts with text, since Alt may edit that.
-const places_to_type: List<(Text, Text)> = [
-  ("", "Outline"),
-  ("\t", "People"),
-  ("m", "Choose where to move"),
-  ("g", "Choose where to merge"),
-  ("t", "New topic"),
-  ("a", "New person"),
-  ("p", "New point"),
-  ("r4\t", "New reply"),
-  ("c", "New clarification"),
-  ("e", "╭ Note"),
-  ("{home}e\x15", "╭ Title"),
-  ("\te\x15", "╭ Name"),
-  ("l", "Most times"),
-  ("L", "╭ Turn length"),
-  ("b", "Allowance for"),
-  ("?", "╭ Keys"),
-  ("{down}{down}\r", "Call Di anyway?"),
-  ("A", "Call Ann anyway?"),
-  ("n", "Go on to Parks anyway?"),
-]
-
-// This goes through main, since how the terminal's bytes are read is decided there.
-test "wherever I am, Alt with any key leaves the screen and the meeting as they were"
-    with scenarios {
-  set_time_limit(120s)
-  on_machine(() => {
-    process = open_forum()
-    press(process, "p1\r c2\r l0\rp3\rp4\r", "Added Di")
-    (keys, shown) = each(places_to_type)
-    press(process, keys, shown)
-    _ = tasks.sleep(10s)  // The notice has gone by then.
-    var watcher = Watcher {}
-    (screen_before, saved_before) = (watcher.look_at(process), saved_meeting())
-
-    ascii = List.filled_by(128, byte => "{Char(u8(byte))}").filter(key => key != escape)
-    for key in ascii + ["é", "陳"] {
-      process.type_text(alt(key))
-      _ = tasks.sleep(100ms)
-      expect (key, watcher.look_at(process)) == (key, screen_before)
-    }
-
-    var only_later = copy saved_before
-    only_later.advance(saved_meeting().clock - saved_before.clock)
-    expect process.exit_code() is none and saved_meeting() == only_later
   })
 }
