@@ -1,4 +1,4 @@
-import ./testing/desk { Desk }
+import ./testing/desk { Desk, desk_with }
 import ./testing/keys { down, end, escape, up }
 import ./testing/reading { single_spaced }
 import ./testing/samples { ann, bo, buses, cy, forum }
@@ -373,4 +373,20 @@ test "the people's names can be read on a screen 60 columns wide" {
   var desk = Desk.new()
   desk.session.resize((60, 16))
   expect desk.press("a陳怡君\rp5\r").contains("5 陳怡君")
+}
+
+test "at 80 by 24 every key's help is in sight, and ? lists the agenda's keys" {
+  var desk = Desk.new()
+  expect desk.press("").contains("n next topic") and desk.press("").contains("q quit")
+  screen = single_spaced(desk.press("?"))
+  for text in ["o Make the selected", "n Make the next", "b L Set the selected", "Esc closes"] {
+    expect screen.contains(text)
+  }
+}
+
+test "at 80 by 24 the times are in sight, however long the title and wherever the outline is" {
+  var desk = desk_with("{"公車專用道".repeat(20)} | 999:59\n{"Parks\n".repeat(40)}")
+  screen = desk.press("L999:59\rp1\rp2\r {end}")
+  expect not screen.contains("[active]") and desk.agenda_line().starts_with("Active: 公車專用道")
+  expect desk.agenda_line().ends_with("Last round Topic 999:59 left Turn 999:59 left")
 }

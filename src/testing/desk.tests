@@ -4,6 +4,7 @@ import extra/tui
 import ../agenda { add_topics }
 import ../app { App }
 import ../meeting { Meeting }
+import ../proposal { propose }
 import ../roster { add_people }
 import ../view
 import ./reading { agenda_line_on, single_spaced }
@@ -36,6 +37,10 @@ pub fn Desk.press(edit self, keys: Str) -> Text {
 pub fn Desk.highlighted(edit self) -> Text { single_spaced(ui.highlighted_text(@draw())) }
 
 pub fn Desk.agenda_line(edit self) -> Text { agenda_line_on(@press("")) }
+
+pub fn Desk.proposed(self) -> Text? {
+  propose(@app.meeting).map(id => "{@app.meeting.name_on(id)}")
+}
 
 // Says whether the screen has this text in that color.
 pub fn Desk.shows_in(edit self, color: tui.Color, text: Str) -> Bool {

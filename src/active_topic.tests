@@ -1,55 +1,9 @@
-// Running a meeting to a timed agenda, from the keyboard.
-import ./meeting { Meeting }
-import ./proposal { propose }
+// Making a topic active, what that does to the other topics' hands, and the warning before
+// first-timers are left behind.
 import ./record
 import ./testing/desk { Desk, desk_with }
 import ./testing/keys { down, end, escape, home, up }
 import ./testing/reading { single_spaced }
-
-fn Desk.proposed(self) -> Text? {
-  propose(@app.meeting).map(id => "{@app.meeting.name_on(id)}")
-}
-
-test "a turn counts down to 0:00, and then runs over in red without being stopped" {
-  var desk = Desk.new()
-  expect desk.press("L0:20\r").contains("Turn length 0:20")
-  expect desk.press("p1\r ").contains("Turn 0:20 left")
-  expect desk.wait(20s).contains("Turn 0:00 left") and not desk.shows_in(:red, "0:00 left")
-  expect desk.wait(1s).contains("Turn 0:01 over") and desk.shows_in(:red, "0:01 over")
-  expect desk.wait(60s).contains("speaking 1:21") and desk.app.meeting.timer is :running
-  expect desk.press("L2\r").contains("Turn 0:39 left")
-}
-
-test "a bad turn length is refused, and entering nothing removes it" {
-  var desk = Desk.new()
-  screen = desk.press("L1\rL{each("0", "1:5", "1000", "soon")}\r")
-  expect screen.contains("from 0:01 to 999:59.") and screen.contains("Now 1:00.")
-  expect desk.press(escape).contains("Turn length 1:00")
-  expect desk.press("L{each("", "  ")}\r").contains("Removed the turn length.")
-  expect desk.app.meeting.turn_length is none
-}
-
-test "b sets the allowance of the selected row's topic, and the outline shows it" {
-  var desk = Desk.new()
-  expect desk.press("{down}p1\r b").contains("Allowance for Parks")
-  expect desk.press("1:60\r").contains("from 0:01 to 999:59.")
-  _ = desk.press(escape)
-  expect desk.press("b0:05\r").contains("0:00 of 0:05")
-  expect desk.app.meeting.outline.topics.map(topic => topic.allowance) == [none, 5]
-  expect desk.wait(5s).contains("0:05 of 0:05") and not desk.shows_in(:red, "of 0:05")
-  expect desk.wait(1s).contains("0:06 of 0:05") and desk.shows_in(:red, "of 0:05")
-  expect not desk.press("b\r").contains("of 0:05")
-}
-
-test "merged allowances add up, even past the longest that can be typed" {
-  var desk = Desk.new()
-  expect desk.press("b999:59\r{down}b999:59\rg{home}\r").contains("0:00 of 1999:58")
-}
-
-test "an allowance needs a topic" {
-  var desk = Desk.new(Meeting.new())
-  expect desk.press("b").contains("Press t to add a topic first.")
-}
 
 test "o makes the selected row's topic active, and again leaves none active" {
   var desk = Desk.new()
@@ -132,80 +86,6 @@ test "the active topic and the allowances follow merges, undo, parking and moves
   expect desk.agenda_line() == "Active: Budget" and desk.app.meeting.outline.active == 0
   _ = desk.press("o")
   expect desk.app.meeting.outline.active is none
-}
-
-test "at 80 by 24 every key's help is in sight, and ? lists the agenda's keys" {
-  var desk = Desk.new()
-  expect desk.press("").contains("n next topic") and desk.press("").contains("q quit")
-  screen = single_spaced(desk.press("?"))
-  for text in ["o Make the selected", "n Make the next", "b L Set the selected", "Esc closes"] {
-    expect screen.contains(text)
-  }
-}
-
-// Bo has spoken for 5:00 on Parks. On Buses, Ann has had 0:10, Cy has just been called, and Ann and
-// then Bo have a hand up.
-fn desk_as_cy_starts(setup: Str) -> Desk {
-  var desk = desk_with("Parks\nBuses | 3")
-  _ = desk.press("{setup}p2\r ")
-  _ = desk.wait(5m)
-  expect desk.press("snp1\rp3\r ").contains("Gave Ann the floor.")
-  _ = desk.wait(10s)
-  expect desk.press(" ").contains("Gave Cy the floor.")
-  _ = desk.press("p1\rp2\r")
-  desk
-}
-
-test "a first-timer is proposed once there's just a turn left for them" {
-  var desk = desk_as_cy_starts("L1\r")
-  _ = desk.wait(109s)
-  expect desk.agenda_line() == "Active: Buses Topic 1:01 left Turn 0:49 over"
-  expect desk.proposed() == "Ann"
-  _ = desk.wait(1s)
-  expect desk.agenda_line() == "Active: Buses Last round Topic 1:00 left Turn 0:50 over"
-  expect desk.proposed() == "Bo"
-
-  // With no first-timer left, it's over.
-  expect not desk.press(" ").contains("Last round") and desk.proposed() == "Ann"
-}
-
-test "with no turn length, the last round starts once no time is left" {
-  var desk = desk_as_cy_starts("")
-  expect not desk.wait(169s).contains("Last round") and desk.proposed() == "Ann"
-  expect desk.wait(1s).contains("Last round") and desk.proposed() == "Bo"
-  expect desk.wait(1h).contains("Last round") and desk.proposed() == "Bo"
-
-  // With no allowance there's none.
-  expect not desk.press("b\r").contains("Last round") and desk.proposed() == "Ann"
-}
-
-test "the last round doesn't pass anyone over beyond the limit" {
-  var desk = desk_as_cy_starts("L1\rl0\r")
-  expect desk.wait(110s).contains("Last round") and desk.proposed() == "Ann"
-}
-
-test "each first-timer counts once, and not while their hand is parked" {
-  var desk = desk_with("Buses | 2")
-  expect not desk.press("L1\rp1\rp1\r").contains("Last round")
-  expect desk.press("p2\r").contains("Last round")
-  expect not desk.press("{end}k").contains("Last round")
-}
-
-test "at 80 by 24 the times are in sight, however long the title and wherever the outline is" {
-  var desk = desk_with("{"公車專用道".repeat(20)} | 999:59\n{"Parks\n".repeat(40)}")
-  screen = desk.press("L999:59\rp1\rp2\r {end}")
-  expect not screen.contains("[active]") and desk.agenda_line().starts_with("Active: 公車專用道")
-  expect desk.agenda_line().ends_with("Last round Topic 999:59 left Turn 999:59 left")
-}
-
-test "running out of time stops nothing, and shows in red" {
-  var desk = desk_with("Buses | 0:05\nParks | 10\nBudget")
-  _ = desk.press("L0:03\rp1\r ")
-  expect desk.wait(5s).contains("Topic 0:00 left") and not desk.shows_in(:red, "0:00 left")
-  _ = desk.wait(3s)
-  expect desk.agenda_line() == "Active: Buses Topic 0:03 over Turn 0:05 over"
-  expect desk.shows_in(:red, "0:03 over") and desk.shows_in(:red, "0:05 over")
-  expect desk.app.meeting.timer is :running
 }
 
 // Ann has spoken on Buses and has another hand up, behind Cy's and Bo's. Di's is parked.
