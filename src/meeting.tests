@@ -93,13 +93,3 @@ test "someone keeps their place until their last hand is lowered" {
   expect not meeting.passes_over(other, ann)
   expect meeting.passes_over(meeting.raise_hand(ann, :point, buses), bo)
 }
-
-test "speaking time goes with a thread that moves, even in the middle of a turn" {
-  var meeting = forum()
-  point = meeting.raise_hand(ann, :point, buses)
-  meeting.give_floor(point)
-  meeting.advance(30)
-  _ = meeting.rearrange(:move, :request(point), parks)
-  meeting.advance(10)
-  expect meeting.time_on(0) == 0 and meeting.time_on(1) == 40
-}

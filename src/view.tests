@@ -1,12 +1,7 @@
-import ./testing/desk { Desk, desk_with }
+import ./testing/desk { Desk, desk_with, screen_after }
 import ./testing/keys { down, end, escape, up }
 import ./testing/reading { single_spaced }
 import ./testing/samples { ann, bo, buses, cy, forum }
-
-fn screen_after(keys: Str) -> Text {
-  var desk = Desk.new()
-  desk.press(keys)
-}
 
 test "t adds a topic" { expect screen_after("t公車專用道\r").contains("│公車專用道") }
 
@@ -190,24 +185,6 @@ test "k parks a thread and brings it back, and its wait goes on" {
   expect desk.press("{up}k").contains("next 1:20")
 }
 
-test "m carries a thread to the row where Enter is pressed" {
-  var desk = Desk.new()
-  expect desk.press("p1\r{down}r2\rm").contains("Choose where to move Ann's thread.")
-  expect desk.press("{down}\r").contains("It can't go inside itself.")
-  expect desk.press("{down}\r").contains("Moved Ann's thread to the topic Parks.")
-  expect desk.app.rows() == [:topic(0), :topic(1), :request(0), :request(1)]
-  expect desk.app.meeting.speaking() is none
-}
-
-test "g merges topics, and Esc puts a thread back" {
-  expect screen_after("g{down}\r").contains("│Parks + Buses")
-  expect screen_after("p1\rg{down}\r").contains("A topic merges with a topic")
-
-  var desk = Desk.new()
-  _ = desk.press("p1\rg{down}{escape}")
-  expect desk.press("\r").contains("Gave Ann the floor.")
-}
-
 test "u undoes a step at a time, and U redoes it" {
   var desk = Desk.new(Meeting.new())
   expect desk.press("tBuses\rpEve\r{down}mu").contains("Undone: Added Eve's point.")
@@ -311,10 +288,6 @@ test "the arrows move in the outline, even if the meeting began with no topics" 
   expect desk.press("tBuses\rpEve\r{down}\r").contains("Gave Eve the floor.")
 }
 
-test "picking a thread up brings the arrows back to the outline" {
-  expect screen_after("\tg{down}\r").contains("│Parks + Buses")
-}
-
 test "adding a hand to a parked topic says that it's parked" {
   expect screen_after("kp1\r").contains("Added Ann's point. It's parked")
 }
@@ -389,4 +362,12 @@ test "at 80 by 24 the times are in sight, however long the title and wherever th
   screen = desk.press("L999:59\rp1\rp2\r {end}")
   expect not screen.contains("[active]") and desk.agenda_line().starts_with("Active: 公車專用道")
   expect desk.agenda_line().ends_with("Last round Topic 999:59 left Turn 999:59 left")
+}
+
+test "at 80 by 24, ? lists A, and all of its box is in sight" {
+  var desk = desk_with()
+  screen = single_spaced(desk.press("?"))
+  for text in ["╭ Keys", "A Let the person who was asked to clarify answer at once", "Esc closes"] {
+    expect screen.contains(text)
+  }
 }

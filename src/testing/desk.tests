@@ -27,6 +27,12 @@ pub fn desk_with(agenda: Str = "Buses\nParks", roster: Str = "Ann\nBo\nCy\nDi") 
   Desk.new(meeting)
 }
 
+// Returns the screen of the sample forum after those keys.
+pub fn screen_after(keys: Str) -> Text {
+  var desk = Desk.new()
+  desk.press(keys)
+}
+
 // Types the keys, and returns the text on the screen.
 pub fn Desk.press(edit self, keys: Str) -> Text {
   @session.send_keys(keys)
@@ -41,6 +47,9 @@ pub fn Desk.agenda_line(edit self) -> Text { agenda_line_on(@press("")) }
 pub fn Desk.proposed(self) -> Text? {
   propose(@app.meeting).map(id => "{@app.meeting.name_on(id)}")
 }
+
+// Returns the seconds spoken on the first two topics.
+pub fn Desk.topic_times(self) -> (Int, Int) { (@app.meeting.time_on(0), @app.meeting.time_on(1)) }
 
 // Says whether the screen has this text in that color.
 pub fn Desk.shows_in(edit self, color: tui.Color, text: Str) -> Bool {
