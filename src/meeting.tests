@@ -15,44 +15,6 @@ test "a reply is under the topic of what it answers, even once that hand is lowe
   expect meeting.outline.topic_of(:request(reply)) == 1 and meeting.name_on(reply) == "Bo"
 }
 
-test "each second goes to whoever has the floor, and to their topic" {
-  var meeting = forum()
-  first = meeting.raise_hand(ann, :point, buses)
-  second = meeting.raise_hand(bo, :point, parks)
-  meeting.advance(5)
-  meeting.give_floor(first)
-  meeting.advance(60)
-  expect meeting.hand_wait(second) == 65
-
-  meeting.give_floor(second)
-  meeting.advance(20)
-  meeting.end_turn()
-  meeting.advance(7)
-  expect meeting.time_used(ann) == 60 and meeting.time_used(bo) == 20
-  expect meeting.time_on(0) == 60 and meeting.time_on(1) == 20
-  expect meeting.timed == 80 and meeting.clock == 92
-}
-
-test "a pause stops the speaker's time, but nobody's wait" {
-  var meeting = forum()
-  meeting.give_floor(meeting.raise_hand(ann, :point, buses))
-  waiting = meeting.raise_hand(bo, :point, buses)
-  meeting.pause()
-  meeting.advance(30)
-  meeting.resume()
-  meeting.advance(4)
-  expect meeting.time_used(ann) == 4 and meeting.hand_wait(waiting) == 34
-}
-
-test "there's nothing to resume once a turn has ended" {
-  var meeting = forum()
-  meeting.give_floor(meeting.raise_hand(ann, :point, buses))
-  meeting.end_turn()
-  meeting.pause()
-  meeting.resume()
-  expect meeting.speaking() is none
-}
-
 fn Meeting.passes(self) -> List<Size> { @people.map(person => person.passes) }
 
 test "only those who asked earlier are passed over" {

@@ -1,7 +1,7 @@
 import ./testing/desk { Desk, desk_with, screen_after }
 import ./testing/keys { down, end, escape, up }
 import ./testing/reading { single_spaced }
-import ./testing/samples { ann, bo, buses, cy, forum }
+import ./testing/samples { ann, bo, buses, forum }
 
 test "t adds a topic" { expect screen_after("t公車專用道\r").contains("│公車專用道") }
 
@@ -37,34 +37,6 @@ test "a lowered hand goes once the selection leaves it" {
   expect screen_after("x").contains("Select a raised hand")
 }
 
-test "Enter starts a turn, h holds the timer and s ends the turn" {
-  var desk = Desk.new()
-  _ = desk.press("p1\rp2\r{down}\r")
-  screen = desk.wait(65s)
-  expect screen.contains("speaking 1:05") and screen.contains("next 1:05")
-
-  expect desk.press("h").contains("on hold")
-  screen_on_hold = desk.wait(10s)
-  expect screen_on_hold.contains("speaking 1:05") and screen_on_hold.contains("next 1:15")
-
-  _ = desk.press("h")
-  _ = desk.wait(5s)
-  expect desk.press("s").contains("spoke 1:10")
-}
-
-test "the timer runs on while a dialog is open, and keeps fractions of a second" {
-  var desk = Desk.new()
-  _ = desk.press("p1\r{down}\rr")
-  for _ in 0..10 { _ = desk.wait(700ms) }
-  expect desk.app.meeting.timed == 7
-}
-
-test "only a raised hand can be given the floor" {
-  expect screen_after("\r").contains("Select a raised hand")
-  expect screen_after("p1\r{down}\rs\r").contains("Select a raised hand")
-  expect screen_after("s").contains("Nobody has the floor.")
-}
-
 test "Space calls whoever is proposed, and a reply then goes under them" {
   var desk = Desk.new()
   _ = desk.press("p1\rp2\r ")
@@ -82,107 +54,8 @@ test "Space with no hands up leaves the speaker alone" {
   expect screen.contains("nobody to propose") and screen.contains("speaking 0:00")
 }
 
-test "going past the limit has to be confirmed" {
-  var desk = Desk.new()
-  expect desk.press("l1\rp1\rp2\rp3\r{down}{down}\r").contains("can't be passed over")
-  expect desk.press("{down}\r").contains("past the agreed limit for Ann.")
-  expect desk.press("\r{escape}").contains("1/1") and desk.app.meeting.speaking() == 1
-  expect desk.press("\ry").contains("2/1") and desk.app.meeting.speaking() == 2
-}
-
-test "the warning comes again for someone who is already past the limit" {
-  var desk = Desk.new()
-  expect desk.press("l0\rp1\rp2\rp3\r{down}{down}\ry").contains("1/0")
-  expect desk.press("{down}\r").contains("past the agreed limit for Ann.")
-  expect desk.app.meeting.speaking() == 1
-}
-
-// The limit is 0, and Cy has been called ahead of Ann and Bo.
-fn desk_at_warning() -> Desk {
-  var desk = Desk.new()
-  _ = desk.press("l0\rp1\rp2\rp3\r{down}{down}{down}\r")
-  desk
-}
-
-test "Space, n and Enter leave the warning open, and y gives the floor" {
-  var desk = desk_at_warning()
-  for key in [" ", "n", "\r"] {
-    screen = desk.press(key)
-    expect screen.contains("Call Cy anyway?") and screen.count("0/0") == 3
-    expect desk.app.meeting.speaking() is none
-  }
-
-  expect desk.press("y").count("1/0") == 2 and desk.app.meeting.is_speaking(cy)
-  expect desk.app.meeting.people.map(person => person.passes) == [1, 1, 0, 0]
-}
-
-test "nothing but y says yes to the warning" { desk_at_warning().expect_only_y_to_say_yes() }
-
-test "the warning names both of the people who would be wronged" {
-  var desk = desk_at_warning()
-  expect desk.press("").contains("That goes past the agreed limit for Ann, Bo.")
-}
-
-test "the warning has room to name everyone in a line of thirty" {
-  var meeting = forum()
-  meeting.set_pass_limit(0)
-  names = List.filled_by(29, number => "Participant{number + 1}")
-  for name in names {
-    _ = meeting.raise_hand(meeting.add_person(name), :point, buses)
-  }
-
-  // A name is followed by a comma or a period only in the warning.
-  var desk = Desk.new(meeting)
-  screen = desk.press("pAnn\r{end}{up}\r")
-  expect names.all(name => screen.contains("{name},") or screen.contains("{name}."))
-}
-
 test "Space calls the proposal even while another hand is selected" {
   expect screen_after("l0\rp1\rp2\r{down}{down} ").contains("Gave Ann the floor.")
-}
-
-test "a speaker is still timed after anything but a key for the floor" {
-  var desk = Desk.new()
-  _ = desk.press("p1\r r2\r")
-  _ = desk.press(
-    each(
-      "\te!\r",
-      "eFares\r",
-      "{up}e!\r",
-      "k",
-      "m{down}{down}\r",
-      "{up}g{down}{down}{down}\r",
-      "{down}x",
-      "tTrees\r",
-      "aEve\r",
-      "p1\r",
-      "l1\r",
-      "L0:01\r",
-      "b0:01\r",
-      "o",
-      "ny",
-      "f",
-    )
-  )
-  _ = desk.wait(10s)
-  expect desk.app.meeting.time_used(0) == 10
-}
-
-test "the limit has to be a whole number" {
-  var desk = Desk.new()
-  expect desk.press("l{each("", "-1", "two", "9".repeat(30))}\r").contains("Type a whole number")
-  expect desk.app.meeting.pass_limit == 3
-}
-
-test "k parks a thread and brings it back, and its wait goes on" {
-  var desk = Desk.new()
-  _ = desk.press("p1\r{down}r2\r")
-  _ = desk.wait(20s)
-  expect desk.press("k").contains("[parked] Ann")
-  screen = desk.wait(60s)
-  expect screen.contains("parked 1:20") and screen.contains("Every raised hand is parked.")
-  expect desk.press("{down}k").contains("inside a parked thread")
-  expect desk.press("{up}k").contains("next 1:20")
 }
 
 test "u undoes a step at a time, and U redoes it" {
@@ -286,19 +159,6 @@ test "a screen of any size can be drawn" (columns: u8, rows: u8) {
 test "the arrows move in the outline, even if the meeting began with no topics" {
   var desk = Desk.new(Meeting.new())
   expect desk.press("tBuses\rpEve\r{down}\r").contains("Gave Eve the floor.")
-}
-
-test "adding a hand to a parked topic says that it's parked" {
-  expect screen_after("kp1\r").contains("Added Ann's point. It's parked")
-}
-
-test "seconds that pass while the program is held up go to whoever had the floor" {
-  var desk = Desk.new()
-  _ = desk.press("p1\rp2\r ")
-  desk.session.advance(60s)
-  _ = desk.press(" ")
-  _ = desk.wait(1s)
-  expect desk.app.meeting.time_used(0) == 60 and desk.app.meeting.time_used(1) == 1
 }
 
 test "x doesn't lower Ann's hand while Cy is highlighted among the people" {

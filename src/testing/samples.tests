@@ -1,6 +1,6 @@
 // Meetings for tests to start from.
 import ../meeting { Meeting, PersonId }
-import ../outline { Item }
+import ../outline { Item, RequestId }
 
 pub const ann: PersonId = 0
 pub const bo: PersonId = 1
@@ -20,4 +20,12 @@ pub fn forum() -> Meeting {
   _ = meeting.add_topic("Buses")
   _ = meeting.add_topic("Parks")
   meeting
+}
+
+// Has the person make a point on the buses, and returns it.
+pub fn hear(edit meeting: Meeting, person: PersonId, seconds: Size) -> RequestId {
+  id = meeting.raise_hand(person, :point, buses)
+  meeting.give_floor(id)
+  meeting.advance(seconds)
+  id
 }
