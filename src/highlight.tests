@@ -176,3 +176,28 @@ test "if undo removes the highlighted topic, it goes to the latest speaker, or e
   _ = desk.press("U")
   expect desk.highlighted() == row
 }
+
+test "the arrows move in the outline, even if the meeting began with no topics" {
+  var desk = Desk.new(Meeting.new())
+  expect desk.press("tBuses\rpEve\r{down}\r").contains("Gave Eve the floor.")
+}
+
+test "x doesn't lower Ann's hand while Cy is highlighted among the people" {
+  var desk = Desk.new()
+  screen = desk.press("p1\rp2\rp3\r{down}\t{down}{down}x")
+  expect desk.app.meeting.is_raised(0) and screen.contains("Press Tab")
+  expect desk.press("\tx").contains("Lowered Ann's hand.")
+}
+
+test "while a person is highlighted, no key's effect depends on the row left behind in the outline" {
+  var desk = Desk.new()
+  _ = desk.press("p1\rp2\rp3\r{down}{each("", "m", "g")}")
+  var other = copy desk
+  _ = desk.press("\t")
+  _ = other.press("{each(up, down, down.repeat(3))}\t")
+  expect desk.session.focused_name() == "people" and desk.app.selected != other.app.selected
+
+  for event in desk.session.active_events() {
+    expect desk.meeting_after(event) == other.meeting_after(event)
+  }
+}

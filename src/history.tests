@@ -1,3 +1,6 @@
+// Undo and redo.
+import ./testing/desk { Desk }
+import ./testing/keys { down, up }
 import ./testing/samples { ann, bo, buses, forum }
 
 test "undoing a wrong call gives the seconds back to the real speaker, and redo takes them again" {
@@ -31,4 +34,51 @@ test "the oldest steps are forgotten, and a new action ends redo" {
 
   history.add(meeting, "something else")
   expect history.redo(edit meeting) is none
+}
+
+test "u undoes a step at a time, and U redoes it" {
+  var desk = Desk.new(Meeting.new())
+  expect desk.press("tBuses\rpEve\r{down}mu").contains("Undone: Added Eve's point.")
+  expect desk.app.meeting.people.is_empty() and desk.app.carried is none
+  expect desk.press("uu").contains("nothing to undo") and desk.app.selected is none
+  expect desk.press("UU").contains("• Eve")
+}
+
+test "whatever the last action was, u takes back just that, and no waiting time" {
+  var desk = Desk.new()
+  _ = desk.press("p1\r r2\rp3\r{down}")
+  _ = desk.wait(20s)
+  var without = copy desk.app.meeting
+
+  _ = desk.press(
+    each(
+      " ",
+      "\r",
+      "s",
+      "h",
+      "k",
+      "x",
+      "m{down}\r",
+      "g{down}\r",
+      "tTrees\r",
+      "aEve\r",
+      "p4\r",
+      "rEve\r",
+      "eFares\r",
+      "{up}{up}e lanes\r",
+      "\te!\r",
+      "l1\r",
+      "L0:01\r",
+      "b0:01\r",
+      "o",
+      "ny",
+    )
+  )
+  expect desk.app.meeting != without
+  _ = desk.wait(5s)
+  with_it = copy desk.app.meeting
+
+  without.advance(5)
+  expect desk.press("u").contains("Undone") and desk.app.meeting == without
+  expect desk.press("U").contains("Redone") and desk.app.meeting == with_it
 }

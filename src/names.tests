@@ -1,10 +1,16 @@
 // Names that read the same are one person's, however they reach the program.
 import error
-import ./meeting { Meeting }
+import ./meeting { Meeting, NameTaken }
 import ./picker { choices }
 import ./roster { add_people }
 import ./testing/desk { Desk }
 import ./testing/samples { forum }
+
+test "two people can't have the same name" {
+  var meeting = forum()
+  expect meeting.add_person("ANN") fails NameTaken {}
+  expect meeting.add_person("陳怡君") == 4 and meeting.find_person("陳怡君") == 4
+}
 
 // Spreadsheets, web pages and chat programs leave these in the text that's copied from them.
 const invisible: List<Text> = ["\u{feff}", "\u{200b}", "\u{200d}", "\u{2060}", "\u{ad}", "\u{3164}"]

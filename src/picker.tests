@@ -1,6 +1,7 @@
 import random
 import ./roster { add_people }
-import ./testing/desk { Desk }
+import ./testing/desk { Desk, screen_after }
+import ./testing/keys { down }
 import ./testing/reading { single_spaced }
 import ./testing/samples { ann, bo, forum }
 
@@ -116,4 +117,10 @@ test "whatever the names and the typing, the box lists just who it should, in or
 
   // Many have to have been found only from a word, or this would test little.
   expect extras >= 100
+}
+
+test "the arrows choose between a known name and a new one" {
+  expect screen_after("pAn\r").contains("Added Ann's point.")
+  expect screen_after("pAn{down}\r").contains("Added An's point.")
+  expect screen_after("p{down}{down}An\r").contains("Added Ann's point.")
 }

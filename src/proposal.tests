@@ -1,3 +1,5 @@
+import ./testing/desk { Desk, screen_after }
+import ./testing/keys { down }
 import ./testing/samples { ann, bo, buses, cy, di, forum, hear, parks }
 
 test "nobody is proposed when no hand is up" { expect propose(forum()) is none }
@@ -86,4 +88,25 @@ test "a reply waits for what it answers" {
   point = meeting.raise_hand(ann, :point, buses)
   _ = meeting.raise_hand(bo, :reply, :request(point))
   expect propose(meeting) == point
+}
+
+test "Space calls whoever is proposed, and a reply then goes under them" {
+  var desk = Desk.new()
+  _ = desk.press("p1\rp2\r ")
+  _ = desk.wait(30s)
+  screen = desk.press("r3\tToo dear\r")
+  expect screen.contains("reply to Ann: Too dear")
+  expect screen.contains("unheard · waited 0:00 · 1 deep") and screen.contains("3 of 4 unheard")
+
+  expect desk.press(" ").contains("Gave Cy the floor.")
+  expect desk.wait(1s).contains("1/3")
+}
+
+test "Space with no hands up leaves the speaker alone" {
+  screen = screen_after("p1\r  ")
+  expect screen.contains("nobody to propose") and screen.contains("speaking 0:00")
+}
+
+test "Space calls the proposal even while another hand is selected" {
+  expect screen_after("l0\rp1\rp2\r{down}{down} ").contains("Gave Ann the floor.")
 }

@@ -13,15 +13,3 @@ pub fn add_people(edit meeting: Meeting, roster: Str) {
     }
   }
 }
-
-test "a roster may come from a spreadsheet, and may not repeat a name" {
-  var meeting = Meeting.new()
-  add_people(edit meeting, "\u{feff}陳怡君\r\n\r\n  Lin  Chih-ming \r\n")
-  expect meeting.people.map(person => person.name) == ["陳怡君", "Lin Chih-ming"]
-  expect add_people(edit meeting, "Bo\nbo") fails error.Error { .. }
-}
-
-test "two spreadsheets that are joined into one roster may not repeat a name either" {
-  var meeting = Meeting.new()
-  expect add_people(edit meeting, "\u{feff}Ann\r\nBo\r\n\u{feff}Ann\r\n") fails error.Error { .. }
-}

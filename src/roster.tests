@@ -40,3 +40,15 @@ test "any mix of endings gives a person for each name, and a refusal's true line
   expect read(roster) == (names, none)
   if names.first() is some(name) { expect read(roster + name).1 == repeat_at(lines.size + 1) }
 }
+
+test "a roster may come from a spreadsheet, and may not repeat a name" {
+  var meeting = Meeting.new()
+  add_people(edit meeting, "\u{feff}陳怡君\r\n\r\n  Lin  Chih-ming \r\n")
+  expect meeting.people.map(person => person.name) == ["陳怡君", "Lin Chih-ming"]
+  expect add_people(edit meeting, "Bo\nbo") fails error.Error { .. }
+}
+
+test "two spreadsheets that are joined into one roster may not repeat a name either" {
+  var meeting = Meeting.new()
+  expect add_people(edit meeting, "\u{feff}Ann\r\nBo\r\n\u{feff}Ann\r\n") fails error.Error { .. }
+}
