@@ -2,7 +2,7 @@
 // first-timers are left behind.
 import ./record
 import ./testing/desk { Desk, desk_with }
-import ./testing/keys { down, end, escape, home, up }
+import ./testing/keys { down, end, escape, home, page_down, up }
 import ./testing/reading { single_spaced }
 
 test "o makes the selected row's topic active, and again leaves none active" {
@@ -140,4 +140,17 @@ test "the warning has room to name thirty first-timers" {
   screen = desk.press("n")
   expect names.all(name => screen.contains("{name},") or screen.contains("{name}."))
   expect screen.contains("y goes on")
+}
+
+test "a warning that's too long for the screen scrolls with Page Down" {
+  names = List.filled_by(40, number => "Participant number {number + 1} (Student Union)")
+  var desk = desk_with(roster: names.join("\n"))
+  for number in 1..=40 { _ = desk.press("p{number}\r") }
+  warning = desk.press("n")
+  expect warning.contains("Go on to Parks anyway?") and not warning.contains("y goes on")
+
+  scrolled = desk.press(page_down)
+  expect scrolled.contains("y goes on")
+  expect scrolled.contains("Participant number 40 (Student Union).")
+  expect desk.press("y").contains("Active: Parks")
 }

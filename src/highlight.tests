@@ -108,6 +108,16 @@ test "if undo removes the highlighted person, it goes to the latest speaker, or 
   expect desk.highlighted_name() == name
 }
 
+test "Cy stays highlighted through a new name, its undo and the list of keys" {
+  var desk = desk_with()
+  expect desk.press("p1\r\t{down}{down}erus\r").contains("Renamed number 3 to Cyrus.")
+  expect desk.highlighted_name() == "Cyrus"
+  _ = desk.press("u")
+  expect desk.highlighted_name() == "Cy"
+  expect desk.press("?").contains("╭ Keys") and not desk.press("?").contains("╭ Keys")
+  expect desk.highlighted_name() == "Cy"
+}
+
 test "a click chooses a person, and a click on the outline lets go of them" {
   var desk = three_people_after("tBuses\rp1\rp2\r")
   _ = desk.press("\x1b[<0;55;9M\x1b[<0;55;9m")

@@ -1,7 +1,7 @@
 // The turn length and the topics' allowances: typing one, and running over it.
 import ./meeting { Meeting }
 import ./testing/desk { Desk, desk_with }
-import ./testing/keys { down, escape, home }
+import ./testing/keys { backspace, down, escape, home }
 import ./words { Length, minutes, parse_length }
 
 test "every length reads back as it's shown" {
@@ -73,6 +73,21 @@ test "b sets the allowance of the selected row's topic, and the outline shows it
   expect desk.wait(5s).contains("0:05 of 0:05") and not desk.shows_in(:red, "of 0:05")
   expect desk.wait(1s).contains("0:06 of 0:05") and desk.shows_in(:red, "of 0:05")
   expect not desk.press("b\r").contains("of 0:05")
+}
+
+test "the box gives the allowance as it is now, and each change to it is reported" {
+  var desk = desk_with()
+  expect desk.press("b").contains("Now none. Leave it empty for none.")
+  expect desk.press("1:30\r").contains("Set the allowance for Buses to 1:30.")
+
+  refused = desk.press("b1:5\r")
+  expect refused.contains("Now 1:30.")
+  expect refused.contains("A length must be like 20 or 1:30, from 0:01 to 999:59.")
+  expect desk.press("{backspace.repeat(3)}\r").contains("Removed the allowance for Buses.")
+
+  undone = desk.press("u")
+  expect undone.contains("Undone: Removed the allowance for Buses.")
+  expect undone.contains("Topic 1:30 left")
 }
 
 test "merged allowances add up, even past the longest that can be typed" {

@@ -2,7 +2,7 @@
 import ./record
 import ./testing/desk { Desk, desk_with, screen_after }
 import ./testing/keys { down, end, escape, home }
-import ./testing/samples { ann, buses, cy, forum, parks }
+import ./testing/samples { ann, bo, buses, cy, forum, parks }
 
 test "m carries a thread to the row where Enter is pressed" {
   var desk = Desk.new()
@@ -105,4 +105,25 @@ test "a question that's waiting or lowered stays too, with the hand that's under
   _ = desk.press("r1\r{each("", "x")}")
   _ = desk.carry("g", anns_point, cys_point)
   expect desk.parents() == [none, cys_point, cys_point, anns_point, anns_point, 4]
+}
+
+test "a point that was moved under Bo's goes over to Ann's, and a clarification for Bo stays" {
+  var desk = desk_with()
+  _ = desk.press("p1\rp2\rp3\r")
+  _ = desk.carry("m", from: 2, to: 1)
+  desk.select(1)
+  _ = desk.press("c4\r")
+  expect desk.carry("g", from: 1, to: 0).contains("Merged Bo's thread into Ann's thread.")
+  expect desk.parents() == [none, 0, 0, 1]
+}
+
+test "a clarification that's merged itself keeps the clarification that's under it" {
+  var desk = desk_with()
+  _ = desk.press("p1\rp4\r{down}c2\r{down}c3\r")
+  _ = desk.carry("g", from: 2, to: 1)
+  expect desk.parents() == [none, none, 1, 2]
+
+  desk.select(3)
+  expect desk.press("\r").contains("clarification for Bo")
+  expect desk.press("A").contains("Gave Bo the floor.") and desk.app.meeting.is_speaking(bo)
 }

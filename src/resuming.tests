@@ -21,6 +21,23 @@ test "after a kill or a power cut, the meeting carries on with the timer on hold
   })
 }
 
+test "a meeting that's opened again says so, and has nothing to undo" with scenarios {
+  on_machine(() => {
+    first = open_forum()
+    press(first, "p1\r ", "Gave Ann the floor.")
+    _ = tasks.sleep(5s)
+    press(first, "h", "Put the timer on hold.")
+    press(first, "h", "Restarted the timer.")
+    press(first, "s", "Ended Ann's turn at 0:05.")
+    first.type_text("q")
+    expect first.wait_for_exit(5s) == 0
+
+    second = open()
+    press(second, "", "Carrying on from the saved meeting.")
+    press(second, "u", "There's nothing to undo.")
+  })
+}
+
 test "whichever step of a save goes wrong, the meeting can carry on" with scenarios {
   on_machine(() => {
     process = meeting_under_way()

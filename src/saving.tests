@@ -1,8 +1,9 @@
 // When the meeting is saved, and what happens while the disk is full, slow or hung.
+import io
 import tasks
-import server/scenarios { becomes_true, power_loss, set_disk_fault }
+import server/scenarios { becomes_true, main_host, power_loss, set_disk_fault }
 import ./testing/machine {
-  meeting_under_way, on_machine, open, press, saved_meeting, saved_record, screen,
+  meeting_under_way, on_machine, open, open_forum, press, saved_meeting, saved_record, screen,
 }
 
 test "however the program is told to stop, it saves the last key" with scenarios {
@@ -38,6 +39,25 @@ test "the meeting goes on while the disk is full, and is saved once there's room
     set_disk_fault(:ok)
     expect becomes_true(2s, () => not screen(process).contains("Not saved"))
     expect saved_meeting().outline.topics.size == 1
+  })
+}
+
+test "the warning outlasts a notice, and what's undone under it stays undone" with scenarios {
+  on_machine(() => {
+    process = open_forum()
+    press(process, "p1\r", "Added Ann's point.")
+    _ = tasks.sleep(2s)
+    main_host().run_function(() => io.rename("forum", "elsewhere"))
+    press(process, "p2\r", "Added Bo's point.")
+    _ = tasks.sleep(2s)
+    press(process, "u", "Undone: Added Bo's point.")
+    expect screen(process).contains("Not saved")
+    _ = tasks.sleep(9s)
+    expect screen(process).contains("Not saved") and not screen(process).contains("Undone")
+
+    main_host().run_function(() => io.rename("elsewhere", "forum"))
+    expect becomes_true(2s, () => not screen(process).contains("Not saved"))
+    expect saved_record().contains("- Ann (point) on Buses") and not saved_record().contains("Bo (")
   })
 }
 
