@@ -7,6 +7,7 @@ import ./history { History }
 import ./last_round { awaits_a_first_word, first_timers }
 import ./meeting { Kind, Meeting, Person, PersonId, Request }
 import ./outline { IntoItself, Item, Mismatched, Rearrangement, Renumbering, RequestId, TopicId }
+import ./people_highlight { PeopleHighlight }
 import ./picker { Choice }
 import ./proposal { keeps_the_limit, propose, wronged_by }
 import ./words {
@@ -43,11 +44,7 @@ pub type App {
   // This is none only while there are no topics.
   pub selected: Item?,
   pub hides_finished: Bool = false,
-  pub people_row: Size = 0,
-  // Whom that row follows. This is none while the facilitator works in the outline.
-  pub highlighted_person: PersonId? = none,
-  // Whether the row has had to move with them, since the facilitator left the outline.
-  pub has_followed: Bool = false,
+  pub people_highlight: PeopleHighlight = PeopleHighlight.new(),
   pub carried: Carried? = none,
   pub dialog: Dialog? = none,
   pub form: Form = Form {},
@@ -582,11 +579,7 @@ pub fn App.redo(edit self) {
 // The rows that were selected or picked up may no longer exist.
 fn App.after_restoring(edit self, notice: Str) {
   if not (@selected is some(item) and @meeting.outline.has(item)) { @selected = home_row(@meeting) }
-  if @highlighted_person is some(person) and person >= @meeting.people.size {
-    @highlighted_person = @meeting.latest.map(id => @meeting.requests[id].person)
-    @people_row = 0
-  }
-
+  @people_highlight.recover(@meeting)
   @carried = none
   @notice = notice
 }

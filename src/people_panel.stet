@@ -13,35 +13,30 @@ fn people_panel(edit app: App) {
   people = in_line_order(app.meeting)
   unheard = people.count(person => not app.meeting.is_heard(person))
   ui.panel("People: {unheard} of {people.size} unheard", width: :percent(45), height: :fill, () => {
-    follow_person(edit app, people)
-    app.people_row = ui.table_list(
-      "people",
-      people_columns,
-      people.size,
-      app.people_row,
-      (row, column) => person_cell(app.meeting, people[row], column),
-    )
-
-    // While a box is open, neither list has the focus, and the same person stays highlighted.
-    if ui.has_focus("people") { app.highlighted_person = people.get(app.people_row) }
-    if ui.has_focus("outline") { stop_following(edit app) }
-
-    if people.get(app.people_row) is some(person) and ui.is_pressed(:char('e')) {
+    people_table(app.meeting, people, edit app.people_highlight)
+    if people.get(app.people_highlight.row) is some(person) and ui.is_pressed(:char('e')) {
       app.open(:rename(person), app.meeting.people[person].name)
     }
   })
 }
 
-fn follow_person(edit app: App, people: [PersonId]) {
-  row = people.find_where(person => person == app.highlighted_person) else return
-  if row != app.people_row { (app.people_row, app.has_followed) = (row, true) }
-}
+fn people_table(meeting: Meeting, people: [PersonId], edit highlight: PeopleHighlight) {
+  highlight.follow(people)
+  chosen = ui.table_list(
+    "people",
+    people_columns,
+    people.size,
+    highlight.row,
+    (row, column) => person_cell(meeting, people[row], column),
+  )
+  highlight.move_to(chosen)
 
-// Following someone mustn't leave the front of the line out of sight afterward.
-fn stop_following(edit app: App) {
-  (first_in_sight, _) = ui.visible_items("people")
-  if app.has_followed and first_in_sight > 0 { app.people_row = 0 }
-  (app.highlighted_person, app.has_followed) = (none, false)
+  // While a box is open, neither list has the focus, and the same person stays highlighted.
+  if ui.has_focus("people") { highlight.attach(people) }
+  if ui.has_focus("outline") {
+    (first_in_sight, _) = ui.visible_items("people")
+    highlight.detach(is_front_in_sight: first_in_sight == 0)
+  }
 }
 
 // After those in line come the others, with the quietest first.

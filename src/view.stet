@@ -8,6 +8,7 @@ import ./app { App, Dialog }
 import ./last_round { first_timers, is_last_round }
 import ./meeting { Kind, Meeting, PersonId }
 import ./outline { Item, Rearrangement, RequestId, TopicId }
+import ./people_highlight { PeopleHighlight }
 import ./picker { Choice }
 import ./proposal { merits, propose, wronged_by }
 import ./words { Seconds, minutes }
