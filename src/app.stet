@@ -3,6 +3,7 @@ import ./answer {
   Question, find_or_raise_answer, is_ahead_of_the_answer, is_answering, is_owed_a_warning,
   is_the_question, latest_question, wronged_by_answer,
 }
+import ./autosave { Autosave }
 import ./history { History }
 import ./last_round { awaits_a_first_word, first_timers }
 import ./meeting { Kind, Meeting, Person, PersonId, Request }
@@ -50,8 +51,8 @@ pub type App {
   pub form: Form = Form {},
   // What the last key did, or why it did nothing.
   pub notice: Text = "",
-  pub save_failure: Text? = none,
-  pub no_save_until: MonotonicTime? = none,
+  // main saves the meeting through this, and the screen shows its failure.
+  pub autosave: Autosave = Autosave.new(),
   // How much of this run of the program has been added to the meeting's clock.
   counted: Seconds = 0,
 }

@@ -9,6 +9,7 @@ import terminal
 import extra/term_ui as ui
 import ./agenda
 import ./app { App }
+import ./autosave { save_interval }
 import ./meeting { Meeting, default_pass_limit }
 import ./record
 import ./roster
@@ -36,33 +37,14 @@ Options is cli.Cli {
 // How long the program has to finish after a signal such as SIGTERM.
 const time_to_stop = 5s
 
-const save_interval = 1s
-const longest_rest = 5s
-
-// The room won't wait for a full disk, so the meeting goes on after a failure, and the save is
-// tried again. The clock is part of the meeting, so there's always something new to save.
-//
-// No key is read during a save, or while another is due. So each is followed by a rest as long as
-// it took, or a slow disk would shut the keys out altogether. The rest has a limit, since nothing
-// is saved during it, and a disk that hung once may be well again.
-fn autosave(folder: Path, edit app: App) {
-  if ui.every("save", save_interval) {
-    started = Clock.monotonic()
-    if app.no_save_until is some(rested) and started < rested { return }
-
-    app.save_failure = none
-    storage.save(folder, app.meeting) catch e { app.save_failure = "{e}" }
-    ended = Clock.monotonic()
-    app.no_save_until = ended + min(ended - started, longest_rest)
-  }
-}
-
 // Takes over the terminal, runs the view until it ends, and then puts the terminal back.
 fn run_on_screen(folder: Path, edit app: App) -> ui.Ending {
   (ending, received) = terminal.full_screen(time_to_stop, screen => with ScreenIo = screen.io() {
     ui.run(edit app, (edit draft, edit provider) => with ui.View = edit provider {
       view.show(edit draft)
-      autosave(folder, edit draft)
+      if ui.every("save", save_interval) {
+        draft.autosave.save_unless_resting(folder, draft.meeting)
+      }
     })
   }) catch e {
     fail error.other("can't use the terminal: {e}")

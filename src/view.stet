@@ -107,7 +107,7 @@ fn help_lines(app: App) {
 }
 
 fn notice_line(edit app: App) {
-  if app.save_failure is some(reason) { ui.label("Not saved: {reason}", style: urgent) }
+  if app.autosave.failure is some(reason) { ui.label("Not saved: {reason}", style: urgent) }
   ui.label(app.notice, style: Style { color: :yellow })
 
   // The timer is named after the notice, so a new notice gets its full time.
