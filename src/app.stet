@@ -16,6 +16,7 @@ import ./words {
 }
 
 const name_taken = "Someone already has that name. Add something to tell the two apart."
+const needs_a_topic = "Press t to add a topic first."
 
 pub type Dialog =
   | new_topic
@@ -246,7 +247,7 @@ pub fn App.set_note(edit self, id: RequestId) {
 
 // A point starts a thread in the selected topic. The other kinds go under the selected row.
 pub fn App.ask_who(edit self, kind: Kind) {
-  item = @selected else return @refuse("Press t to add a topic first.")
+  item = @selected else return @refuse(needs_a_topic)
   @open(
     :new_hand(kind, if kind is :point { :topic(@meeting.outline.topic_of(item)) } else { item })
   )
@@ -352,7 +353,8 @@ spec fn App.has_called_the_answer(self, question: Question, before: Meeting) -> 
     }
 }
 
-// Says yes to either of those warnings.
+// Gives the floor although that passes someone over beyond the limit. It's the yes to the warning
+// that `call_selected` or `call_answer` opens.
 pub fn App.overrule(edit self) {
   claim match old @dialog {
     some(:confirm_floor(id)) => @meeting.speaking() == id
@@ -433,7 +435,7 @@ pub fn App.toggle_active(edit self) {
     some(row) => @has_headed_for(row, old @meeting)
   }
 
-  item = @selected else return @refuse("Press t to add a topic first.")
+  item = @selected else return @refuse(needs_a_topic)
   if @meeting.outline.topic_of(item) == @meeting.outline.active {
     @meeting.set_active(none)
     @finish("Left no topic active.")
@@ -469,7 +471,8 @@ fn App.head_for(edit self, row: Item) {
   if first_timers(@meeting).is_empty() { @activate(row) } else { @open(:confirm_topic(row)) }
 }
 
-// Answers yes to that question.
+// Goes on to another topic although that leaves first-timers behind. It's the yes to the warning
+// that `toggle_active` or `next_topic` opens.
 pub fn App.leave_anyway(edit self) {
   claim old @dialog is some(:confirm_topic(row))
     and @selected == row
@@ -535,7 +538,7 @@ pub fn App.set_turn_length(edit self) {
 }
 
 pub fn App.ask_allowance(edit self) {
-  item = @selected else return @refuse("Press t to add a topic first.")
+  item = @selected else return @refuse(needs_a_topic)
   @open(:allowance(@meeting.outline.topic_of(item)))
 }
 
