@@ -6,64 +6,76 @@ import sha256 { sha256 }
 import ./meeting { Meeting }
 import ./record
 
-// Stands for a whole meeting, since a disk that fails for hours leaves thousands to remember.
+// The hash of a meeting's JSON. It stands for the whole meeting, since a disk that fails for hours
+// leaves thousands to remember.
 type Digest = [u8; 32]
 
-// The folder that this run has locked. A lock stays with its folder when that's renamed or removed,
-// so the path alone doesn't say which it is.
+data Encoded { text: Text, digest: Digest }
+
+fn encode(meeting: Meeting) -> Encoded {
+  text = json.encode(meeting)
+  Encoded { digest: sha256(text), text }
+}
+
+// A folder that this run has held is known again by the digest of the meeting that's in it. These
+// are of its last good save and of every one begun there since, as a save that fails may still have
+// reached the disk.
+data KnownFolder { digests: List<Digest> }
+
+// The folder that this run has locked, and those that it had locked before. A lock stays with its
+// folder when that's renamed or removed, so the path alone doesn't say which it is.
 shared type Holding {
   lock: io.Lock? = none,
   folder: io.Stat? = none,
-  // For each folder that this run has held, the meetings that may be in it. Those are its last good
-  // save and every one begun there since, as a save that fails may still have reached the disk.
-  versions: List<List<Digest>> = [],
-  // The locked folder's position in that list.
+  known: List<KnownFolder> = [],
+  // The locked folder's position in `known`.
   current: Size = 0,
 }
 
 // Saves are made in the screen's task, which can change outside state only through a port.
-shared port Held = Holding {
-  keep_lock,
-  is_locked,
-  find_folder,
-  add_folder,
-  begin_save,
-  finish_save,
-}
+shared port Held = Holding { accept, is_locked, begin_save, finish_save }
 
 default Held = Holding {}
 
-fn Holding.keep_lock(edit self, take lock: io.Lock, folder: io.Stat, position: Size) {
+// Keeps the lock of a folder that's this run's to save to, and returns false for any other.
+// `found` is the digest of the meeting that's in it. The run's first folder is its own whatever is
+// there, and so is an empty one. Any other has to be known.
+fn Holding.accept(edit self, take lock: io.Lock, folder: io.Stat, found: Digest?) -> Bool {
+  if found is some(digest) and not @known.is_empty() {
+    @current = @known.find_where(known => known.digests.has(digest)) else return false
+  } else {
+    @known.push(KnownFolder { digests: if found is some(digest) { [digest] } else { [] } })
+    @current = @known.size - 1
+  }
+
   @lock = lock
   @folder = folder
-  @current = position
+  true
 }
 
 fn Holding.is_locked(self, folder: io.Stat) -> Bool {
   @folder is some(locked) and locked.is_same_file(folder)
 }
 
-fn Holding.find_folder(self, found: Digest) -> Size? {
-  @versions.find_where(versions => versions.has(found))
-}
-
-fn Holding.add_folder(edit self, take versions: List<Digest>) -> Size {
-  @versions.push(versions)
-  @versions.size - 1
-}
-
-fn Holding.begin_save(edit self, version: Digest) { @versions[@current].push(version) }
-fn Holding.finish_save(edit self, version: Digest) { @versions[@current] = [version] }
+fn Holding.begin_save(edit self, digest: Digest) { @known[@current].digests.push(digest) }
+fn Holding.finish_save(edit self, digest: Digest) { @known[@current].digests = [digest] }
 
 // Keeps other copies of the program out of the folder from now on, and returns its saved meeting.
 pub fn open(folder: Path) -> Meeting? {
   io.make_folders(folder)
+  take_over(folder)
+}
+
+// Locks whichever folder the path leads to now, and returns the meeting that's in it. It fails if
+// saving there would lose another meeting.
+fn take_over(folder: Path) -> Meeting? {
   (lock, locked) = lock_folder(folder)
-  saved = load(folder)
-  position =
-    Held.add_folder(if saved is some(meeting) { [sha256(json.encode(meeting))] } else { [] })
-  Held.keep_lock(take lock, locked, position)
-  saved
+  found = load(folder)
+  if not Held.accept(take lock, locked, found.map(meeting => encode(meeting).digest)) {
+    fail error.other("a different meeting is in that folder now")
+  }
+
+  found
 }
 
 fn lock_folder(path: Path) -> (io.Lock, io.Stat) {
@@ -76,21 +88,6 @@ fn lock_folder(path: Path) -> (io.Lock, io.Stat) {
 }
 
 fn is_held(folder: Path) -> Bool { io.stat(folder) is some(found) and Held.is_locked(found) }
-
-// The path may have come to lead to another folder, as when a drive is pulled out and put back.
-// That one is taken over only if no other meeting would be lost.
-fn hold_folder(folder: Path) {
-  if is_held(folder) { return }
-
-  (lock, locked) = lock_folder(folder)
-  position = match load(folder) {
-    some(found) => Held.find_folder(sha256(json.encode(found)))
-      else fail error.other("a different meeting is in that folder now")
-    none => Held.add_folder([])
-  }
-
-  Held.keep_lock(take lock, locked, position)
-}
 
 // Returns none if the meeting is new.
 fn load(folder: Path) -> Meeting? {
@@ -114,7 +111,7 @@ fn load(folder: Path) -> Meeting? {
   }
 }
 
-// Reads a roster or an agenda.
+// Reads a roster or an agenda. It's here because package.stet lets no other module use files.
 pub fn read_list(file: Path) -> Text { io.read_text(file) }
 
 // The meeting goes first, since the record can be made again from it.
@@ -123,17 +120,17 @@ pub fn save(folder: Path, meeting: Meeting) {
     any io.save(_, contents, _) returned _ { json.spells(contents, meeting) }
   }
 
-  encoded = json.encode(meeting)
-  version = sha256(encoded)
+  encoded = encode(meeting)
   loop {
-    hold_folder(folder)
-    Held.begin_save(version)
-    io.save("{folder}/meeting.json", encoded)
+    // The path may have come to lead to another folder, as when a drive is pulled out and put back.
+    if not is_held(folder) { _ = take_over(folder) }
+    Held.begin_save(encoded.digest)
+    io.save("{folder}/meeting.json", encoded.text)
 
     // A slow disk leaves time for the folder to change, and the new one needs both files.
     if is_held(folder) { break }
   }
 
   io.save("{folder}/record.md", record.write(meeting))
-  Held.finish_save(version)
+  Held.finish_save(encoded.digest)
 }
