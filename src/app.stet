@@ -6,8 +6,8 @@ import ./answer {
 import ./autosave { Autosave }
 import ./history { History }
 import ./last_round { awaits_a_first_word, first_timers }
-import ./meeting { Kind, Meeting, Person, PersonId, Request }
-import ./outline { IntoItself, Item, Mismatched, Rearrangement, Renumbering, RequestId, TopicId }
+import ./meeting { Kind, Meeting, Mismatched, Person, PersonId, Request }
+import ./outline { IntoItself, Item, Rearrangement, Renumbering, RequestId, TopicId }
 import ./people_highlight { PeopleHighlight }
 import ./picker { Choice }
 import ./proposal { keeps_the_limit, propose, wronged_by }

@@ -124,6 +124,9 @@ pub Meeting is Json { is_saved = true }
 
 pub data NameTaken {}
 
+// Topics merge only with topics, and threads with threads.
+pub data Mismatched {}
+
 pub fn Meeting.new() -> Meeting { Meeting {} }
 
 pub fn Meeting.set_pass_limit(edit self, limit: Size) { @pass_limit = limit }
@@ -209,6 +212,9 @@ pub fn Meeting.set_active(edit self, topic: TopicId?) {
   @outline.set_active(topic)
 }
 
+// Moves or merges one item's thread to another item, and returns where the result is. A topic
+// that's moved to a request takes the position of that request's topic.
+//
 // Time that's been spoken goes with its thread, to whichever topic that ends up under.
 pub fn Meeting.rearrange(edit self, how: Rearrangement, item: Item, target: Item) -> Item {
   require @outline.has(item), @outline.has(target)
@@ -226,8 +232,24 @@ pub fn Meeting.rearrange(edit self, how: Rearrangement, item: Item, target: Item
     }
   }
 
-  is_question = @requests.map(request => request.kind is :clarification)
-  @outline.rearrange(how, item, target, is_question)
+  match (how, item, target) {
+    (:move, :request(top), _) => {
+      @outline.move_thread(top, target)
+      item
+    }
+    (:move, :topic(from), _) => {
+      to = @outline.topic_of(target)
+      @outline.move_topic(from, to)
+      :topic(to)
+    }
+    (:merge, :request(top), :request(into)) => {
+      // A clarification is for whoever it's under, so moving it would change who is asked.
+      @outline.merge_threads(top, into, stays: id => @requests[id].kind is :clarification)
+      target
+    }
+    (:merge, :topic(from), :topic(into)) => :topic(@outline.merge_topics(from, into))
+    (:merge, _, _) => fail Mismatched {}
+  }
 }
 
 // Ends the current turn, if there is one, and starts timing this request.

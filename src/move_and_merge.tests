@@ -1,8 +1,59 @@
 // Moving and merging threads and topics.
+import ./meeting { Mismatched }
+import ./outline { IntoItself, Item, Rearrangement }
 import ./record
 import ./testing/desk { Desk, desk_with, screen_after }
 import ./testing/keys { down, end, escape, home }
 import ./testing/samples { ann, bo, buses, cy, forum, parks }
+import ./testing/sketch { nested_forum, set_aside, sketch }
+
+fn sketch_after(how: Rearrangement, item: Item, target: Item, clarifications: [Int] = []) -> Text {
+  var meeting = nested_forum(clarifications)
+  _ = meeting.rearrange(how, item, target)
+  sketch(meeting.outline)
+}
+
+test "a thread moves whole" {
+  expect sketch_after(:move, :request(0), :request(1)) == "[Buses] 3 [Parks] 1 .0 ..2 ...4 ..5"
+  expect sketch_after(:move, :request(2), :topic(1)) == "[Buses] 0 .5 3 [Parks] 1 2 .4"
+}
+
+test "merged threads share their replies" {
+  expect sketch_after(:merge, :request(0), :request(1)) == "[Buses] 3 [Parks] 1 .0 .2 ..4 .5"
+  expect sketch_after(:merge, :request(2), :request(0)) == "[Buses] 0 .2 .4 .5 3 [Parks] 1"
+}
+
+test "a clarification stays under what it asks about, with all that's under it" {
+  expect sketch_after(:merge, :request(0), :request(1), clarifications: [2])
+    == "[Buses] 3 [Parks] 1 .0 ..2 ...4 .5"
+  expect sketch_after(:merge, :request(2), :request(3), clarifications: [2, 4])
+    == "[Buses] 0 .5 3 .2 ..4 [Parks] 1"
+}
+
+test "topics are reordered and merged with their threads" {
+  expect sketch_after(:move, :topic(0), :request(1)) == "[Parks] 1 [Buses] 0 .2 ..4 .5 3"
+  expect sketch_after(:move, :topic(1), :topic(0)) == "[Parks] 1 [Buses] 0 .2 ..4 .5 3"
+  expect sketch_after(:merge, :topic(0), :topic(1)) == "[Parks + Buses] 0 .2 ..4 .5 1 3"
+  expect sketch_after(:merge, :topic(1), :topic(0)) == "[Buses + Parks] 0 .2 ..4 .5 1 3"
+}
+
+test "a thread can't go inside itself, or merge with a topic" {
+  var meeting = nested_forum()
+  (how, inside) = (each(Rearrangement.all), each(0, 2, 4))
+  expect meeting.rearrange(how, :request(0), :request(inside)) fails IntoItself {}
+  expect meeting.rearrange(:merge, :topic(1), :topic(1)) fails IntoItself {}
+  expect meeting.rearrange(:merge, :request(0), :topic(1)) fails Mismatched {}
+  expect meeting == nested_forum()
+}
+
+test "a parked thread stays parked when it's moved, and joins the other when it's merged" {
+  var meeting = nested_forum()
+  meeting.set_parked(:request(2), true)
+  _ = meeting.rearrange(:move, :request(2), :topic(1))
+  expect set_aside(meeting.outline) == [2, 4]
+  _ = meeting.rearrange(:merge, :request(2), :request(3))
+  expect set_aside(meeting.outline).is_empty()
+}
 
 test "m carries a thread to the row where Enter is pressed" {
   var desk = Desk.new()
@@ -97,7 +148,7 @@ test "the question goes with Ann to another topic, and asks Cy only if it's pick
   expect desk.press("A").contains("Gave Cy the floor.") and desk.app.meeting.is_speaking(cy)
 }
 
-test "a question that's waiting or lowered stays too, with the hand that's under it" {
+test "a clarification that's waiting or lowered stays too, with the hand that's under it" {
   var desk = before_the_merge()
   desk.select(anns_point)
   _ = desk.press("c4\r")

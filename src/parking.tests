@@ -3,6 +3,17 @@ import ./proposal { propose }
 import ./testing/desk { Desk, screen_after }
 import ./testing/keys { down, up }
 import ./testing/samples { ann, bo, buses, cy, di, forum, hear, parks }
+import ./testing/sketch { nested_forum, set_aside }
+
+test "parking covers a whole thread, and an inner one stays parked when the outer comes back" {
+  var outline = nested_forum().outline
+  outline.set_parked(:request(2), true)
+  expect set_aside(outline) == [2, 4]
+  outline.set_parked(:topic(0), true)
+  expect set_aside(outline) == [0, 2, 3, 4, 5]
+  outline.set_parked(:topic(0), false)
+  expect set_aside(outline) == [2, 4]
+}
 
 test "a parked hand isn't proposed or passed over, and comes back with all of its wait" {
   var meeting = forum()

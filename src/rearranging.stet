@@ -65,15 +65,20 @@ pub fn Outline.move_thread(edit self, top: RequestId, under: Item) {
 }
 
 // The thread's first request and the direct replies to it all go directly under `into`, so that
-// two discussions of one point become one, and no deeper than they were. But a question is for
-// whoever it's under, so it stays there. `is_question` says which requests those are.
-pub fn Outline.merge_threads(edit self, top: RequestId, into: RequestId, is_question: [Bool]) {
-  require top < @places.size, into < @places.size, is_question.size == @places.size
+// two discussions of one point become one, and no deeper than they were. `stays` picks out any
+// replies that are to be left under the first request.
+pub fn Outline.merge_threads(
+  edit self,
+  top: RequestId,
+  into: RequestId,
+  stays: fn(RequestId) -> Bool,
+) {
+  require top < @places.size, into < @places.size
   claim @places.size == old @places.size and @topics == old @topics and @active == old @active
   claim fails == (old self).descends(into, top)
   claim if succeeds {
     every id, before in old @places {
-      goes_over = id == top or (before.parent == top and not is_question[id])
+      goes_over = id == top or (before.parent == top and not stays(id))
       @places[id].parent == (if goes_over { into } else { before.parent })
         and @places[id].is_parked == (before.is_parked and id != top)
     }
@@ -83,12 +88,12 @@ pub fn Outline.merge_threads(edit self, top: RequestId, into: RequestId, is_ques
   @places[top].is_parked = false
   for id in 0..@places.size {
     invariant every other, before in old @places {
-      has_gone = other == top or (other < id and before.parent == top and not is_question[other])
+      has_gone = other == top or (other < id and before.parent == top and not stays(other))
       @places[other].parent == (if has_gone { into } else { before.parent })
         and @places[other].is_parked == (before.is_parked and other != top)
     }
 
-    if @places[id].parent == top and not is_question[id] {
+    if @places[id].parent == top and not stays(id) {
       @move_thread(id, :request(into)) catch _ { panic("`into` is outside the whole thread") }
     }
   }
@@ -181,46 +186,12 @@ fn after_merge(topic: TopicId, from: TopicId, into: TopicId) -> TopicId {
   if survivor > from { survivor - 1 } else { survivor }
 }
 
-// Topics merge only with topics, and threads with threads.
-pub data Mismatched {}
-
 pub type Rearrangement = move | merge
-
-// Moves or merges one item's thread to another item, and returns where the result is. A topic
-// that's moved to a request takes the position of that request's topic.
-pub fn Outline.rearrange(
-  edit self,
-  how: Rearrangement,
-  item: Item,
-  target: Item,
-  is_question: [Bool],
-) -> Item {
-  require @has(item), @has(target), is_question.size == @places.size
-  claim @places.size == old @places.size
-
-  match (how, item, target) {
-    (:move, :request(top), _) => {
-      @move_thread(top, target)
-      item
-    }
-    (:move, :topic(from), _) => {
-      to = @topic_of(target)
-      @move_topic(from, to)
-      :topic(to)
-    }
-    (:merge, :request(top), :request(into)) => {
-      @merge_threads(top, into, is_question)
-      target
-    }
-    (:merge, :topic(from), :topic(into)) => :topic(@merge_topics(from, into))
-    (:merge, _, _) => fail Mismatched {}
-  }
-}
 
 // A move or a merge of topics, which changes their ids. This says how to follow a topic across it.
 pub data Renumbering { how: Rearrangement, from: TopicId, to: TopicId }
 
-// Says what `rearrange` does to the ids if it succeeds. Rearranging a thread changes none.
+// Says what `Meeting.rearrange` does to the ids if it succeeds. Rearranging a thread changes none.
 pub fn Outline.renumbering(self, how: Rearrangement, item: Item, target: Item) -> Renumbering? {
   if item is :topic(from) { Renumbering { how, from, to: @topic_of(target) } } else { none }
 }
