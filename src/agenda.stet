@@ -1,6 +1,5 @@
 // The topics that a new meeting starts with, one on each line, as "Buses" or "Buses | 20".
 import error
-import system { unquoted_line }
 import ./meeting { Meeting }
 import ./words { label, length_rule, parse_length, split_lines }
 
@@ -14,9 +13,8 @@ pub fn add_topics(edit meeting: Meeting, agenda: Str) {
     if meeting.outline.active is none { meeting.set_active(topic) }
 
     typed = after else continue
-    allowance = parse_length(typed) else fail error.other(
-      "line {index + 1} of --agenda has a bad length, which {unquoted_line(length_rule)}"
-    )
+    allowance = parse_length(typed)
+      else fail error.other("line {index + 1} of --agenda has a bad length, which {length_rule}")
 
     meeting.set_allowance(topic, allowance)
   }

@@ -532,9 +532,7 @@ pub fn App.set_pass_limit(edit self) {
 }
 
 pub fn App.set_turn_length(edit self) {
-  length = @typed_length() catch _ { return @refuse("A length {length_rule}.") }
-  @meeting.set_turn_length(length)
-  @finish(length_notice("the turn length", length))
+  @enter_length("the turn length", (edit meeting, length) => meeting.set_turn_length(length))
 }
 
 pub fn App.ask_allowance(edit self) {
@@ -543,22 +541,21 @@ pub fn App.ask_allowance(edit self) {
 }
 
 pub fn App.set_allowance(edit self, topic: TopicId) {
-  length = @typed_length() catch _ { return @refuse("A length {length_rule}.") }
-  @meeting.set_allowance(topic, length)
-  @finish(length_notice("the allowance for {@meeting.outline.topics[topic].title}", length))
+  what = "the allowance for {@meeting.outline.topics[topic].title}"
+  @enter_length(what, (edit meeting, length) => meeting.set_allowance(topic, length))
 }
 
-data NotALength {}
+// Passes the length in the box to `set`, or refuses it. Entering nothing removes the length.
+fn App.enter_length(edit self, what: Str, set: fn(edit Meeting, Length?)) {
+  length = parse_length(@form.text)
+  if length is none and not tidy(@form.text).is_empty() {
+    return @refuse("A length {length_rule}.")
+  }
 
-// Entering nothing gives none, which removes the length.
-fn App.typed_length(self) -> Length? {
-  if tidy(@form.text).is_empty() { return none }
-  length = parse_length(@form.text) else fail NotALength {}
-  length
-}
-
-fn length_notice(what: Str, length: Length?) -> Text {
-  if length is some(seconds) { "Set {what} to {minutes(seconds)}." } else { "Removed {what}." }
+  set(edit @meeting, length)
+  @finish(
+    if length is some(seconds) { "Set {what} to {minutes(seconds)}." } else { "Removed {what}." }
+  )
 }
 
 pub fn App.undo(edit self) {

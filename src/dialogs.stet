@@ -31,10 +31,11 @@ fn show_dialog(edit app: App, dialog: Dialog) {
 }
 
 // Returns true when Enter is pressed.
-fn text_dialog(edit app: App, title: Str) -> Bool {
+fn text_dialog(edit app: App, title: Str, hint: Str? = none, placeholder: Str = "") -> Bool {
   var is_entered = false
   ui.dialog("text", title, () => {
-    is_entered = ui.text_input("text", edit app.form.text)
+    if hint is some(text) { ui.label(text) }
+    is_entered = ui.text_input("text", edit app.form.text, placeholder: placeholder)
     dialog_footer(edit app, "Enter accepts")
   })
 
@@ -44,14 +45,7 @@ fn text_dialog(edit app: App, title: Str) -> Bool {
 // The box starts empty, so that Enter alone removes the length.
 fn length_dialog(edit app: App, title: Str, length: Seconds?) -> Bool {
   now = if length is some(seconds) { minutes(seconds) } else { "none" }
-  var is_entered = false
-  ui.dialog("length", title, () => {
-    ui.label("Now {now}. Leave it empty for none.")
-    is_entered = ui.text_input("text", edit app.form.text, placeholder: "20, or 1:30")
-    dialog_footer(edit app, "Enter accepts")
-  })
-
-  is_entered
+  text_dialog(edit app, title, "Now {now}. Leave it empty for none.", placeholder: "20, or 1:30")
 }
 
 fn hand_dialog(edit app: App, kind: Kind, under: Item) {

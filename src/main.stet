@@ -27,6 +27,8 @@ data Options {
   turn: TypedLength?,  // a new meeting's turn length, as 2 or 1:30
 }
 
+// The message repeats `words.length_rule`, since a `where` only takes a string in quotes. A test in
+// options.tests keeps the two the same.
 type TypedLength = Text
   where parse_length(it) is not none, "must be like 20 or 1:30, from 0:01 to 999:59"
 

@@ -1,6 +1,7 @@
 // The command line, whose options set up a new meeting.
 import server/scenarios { read_file, run_command, write_file }
 import ./testing/machine { files_in, on_machine, open, press, saved_record }
+import ./words { length_rule }
 
 test "it says so if there's no terminal, or no folder" with scenarios {
   on_machine(() => {
@@ -78,5 +79,12 @@ test "the refusal of a bad length reads as one sentence" with scenarios {
     expect result.stderr
       == "who-speaks-next: line 1 of --agenda has a bad length, which must be like 20 or 1:30, "
         + "from 0:01 to 999:59\n"
+  })
+}
+
+test "--turn refuses a bad length in the same words" with scenarios {
+  on_machine(() => {
+    expect run_command("forum --turn 0").stderr
+      == "who-speaks-next: --turn: {length_rule} (see --help)\n"
   })
 }

@@ -51,7 +51,8 @@ pub fn is_digits(typed: Str) -> Bool {
   not plain.is_empty() and plain.bytes.all(byte => byte.is_digit())
 }
 
-pub const length_rule = "must be like 20 or 1:30, from 0:01 to 999:59"
+// It's a LogLine since an error's message would put quotation marks around any other text.
+pub const length_rule: LogLine = "must be like 20 or 1:30, from 0:01 to 999:59"
 
 // Reads minutes, as in "20", or minutes and seconds, as in "1:30".
 pub fn parse_length(typed: Str) -> Length? {
