@@ -101,9 +101,7 @@ These are the ones that neither SPEC.md nor README.md gives.
   Tab.
 
 ### The folder and the record
-- `--people`, `--max-passes`, `--agenda` and `--turn` only set up a new meeting. A saved one keeps
-  its own, and says so. One that was saved before there were agendas has no active topic and no
-  lengths.
+- A meeting that was saved before there were agendas has no active topic and no lengths.
 - If the last save fails, the record is printed and the exit code is 1.
 - A kill or a power cut loses what happened since the last save, which is about a second. Each save
   is followed by a rest as long as it took, up to 5 seconds, so a slow disk is saved to less often,
